@@ -1,0 +1,3 @@
+# Shared house washing machine
+
+A simulated washer, served over TCP, for an app that shares one to test against.
