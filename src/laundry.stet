@@ -1,5 +1,6 @@
-// The garments in the drum.
+// The garments in the drum, and where they cling to it.
 import bytes { Bytes }
+import random
 import ./name { Name }
 import ./refusal { Refusal }
 
@@ -14,18 +15,87 @@ pub type Absorbency = Int where 0 <= it <= 400
 
 pub data Garment { name: Name, grams: Grams, absorbency: Absorbency }
 
-pub type Laundry { pub readonly garments: List<Garment> = [] } where garments.size <= max_garments
+fn Garment.capacity_ml(self) -> Int { @grams * @absorbency / 100 }
+
+// The drum's wall is divided like a clock's face.
+const sector_count = 12
+pub const degrees_per_sector = 360 / sector_count
+pub type Sector = Int where 0 <= it < sector_count
+
+// Each sector's cosine, in thousandths.
+const cosines: [Int; 12] = [1_000, 866, 500, 0, -500, -866, -1_000, -866, -500, 0, 500, 866]
+
+// An item has no sector while it's lying or tumbling loose.
+pub data Item { garment: Garment, sector: Sector? = none }
+
+// The sum of weights around the drum, as a vector in milligrams.
+type Pull { x: Int = 0, y: Int = 0 }
+
+fn Pull.plus(self, grams: Int, sector: Sector) -> Pull {
+  quarter_turn_back = (sector + 9) % sector_count
+  Pull { x: @x + grams * cosines[sector], y: @y + grams * cosines[quarter_turn_back] }
+}
+
+fn Pull.grams(self) -> Int { (@x * @x + @y * @y).isqrt().ceil_div(1_000) }
+
+pub type Laundry { pub readonly items: List<Item> = [] } where items.size <= max_garments
 
 pub Laundry is Bytes
 
 pub fn Laundry.empty() -> Laundry { Laundry {} }
 
-pub fn Laundry.dry_grams(self) -> Int { @garments.sum(garment => garment.grams) }
+pub fn Laundry.dry_grams(self) -> Int { @items.sum(item => item.garment.grams) }
+
+pub fn Laundry.capacity_ml(self) -> Int { @items.sum(item => item.garment.capacity_ml()) }
 
 pub fn Laundry.add(edit self, take garment: Garment) {
-  if @garments.size >= max_garments or @dry_grams() + garment.grams > max_load_grams {
+  if @items.size >= max_garments or @dry_grams() + garment.grams > max_load_grams {
     fail Refusal.drum_full
   }
 
-  @garments.push(garment)
+  @items.push(Item { garment })
+}
+
+// What each item weighs when the laundry holds this much water, which is shared out by capacity.
+pub fn Laundry.wet_grams(self, soaked_ml: Int) -> List<Int> {
+  capacity_ml = @capacity_ml()
+  @items.map(item => {
+    water_ml = if capacity_ml == 0 {
+      0
+    } else {
+      soaked_ml * item.garment.capacity_ml() / capacity_ml
+    }
+
+    item.garment.grams + water_ml
+  })
+}
+
+// How much of the clinging weight isn't offset from the other side, rounded up.
+pub fn Laundry.imbalance_grams(self, soaked_ml: Int) -> Int {
+  var pull = Pull {}
+  for index, grams in @wet_grams(soaked_ml) {
+    if @items[index].sector is some(sector) { pull = pull.plus(grams, sector) }
+  }
+
+  pull.grams()
+}
+
+// Spreads the items around the wall, in a way that depends only on them and on `seed`. They catch
+// in a random order. A swaying drum tends to throw each toward its light side, so each takes the
+// best of a few random sectors.
+pub fn Laundry.cling(edit self, soaked_ml: Int, seed: Int) {
+  weights = @wet_grams(soaked_ml)
+  var rng = random.new(seed), order = List.filled_by(@items.size, index => index), pull = Pull {}
+  rng.shuffle(edit order)
+  for index in order {
+    chances = List.filled_by(4, _ => Sector(rng.below(sector_count)))
+    sector = chances.min_by(chance => pull.plus(weights[index], chance).grams())
+      else panic("the list isn't empty")
+    pull = pull.plus(weights[index], sector)
+    @items[index].sector = sector
+  }
+}
+
+pub fn Laundry.fall(edit self) {
+  for edit item in @items { item.sector = none }
 }
