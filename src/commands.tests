@@ -51,3 +51,9 @@ test "the drum holds 12 kg, and 100 garments" {
   for _ in 0..100 { send_all(edit state, ["LOAD sock 30 100"]) }
   expect send(edit state, "LOAD sock 30 100") == "ERR drum_full"
 }
+
+test "laundry only goes through an open door" {
+  var state = state_after(["CLOSE"])
+  expect send(edit state, each("LOAD sock 30 100", "UNLOAD")) == "ERR door_closed"
+  send_all(edit state, ["OPEN", "LOAD sock 30 100", "UNLOAD"])
+}

@@ -7,12 +7,14 @@ pub type Request = query(Query) | command(Command)
 
 pub type Query = drum
 
-pub type Command = load(Garment) | unload
+pub type Command = open_door | close_door | load(Garment) | unload
 
 pub fn parse(line: [u8]) -> Request {
   text = line.utf8() else fail Refusal.unknown_command
   match text.words().list()[..] {
     ["DRUM"] => :query(:drum)
+    ["OPEN"] => :command(:open_door)
+    ["CLOSE"] => :command(:close_door)
     ["LOAD", name, grams, absorbency] => :command(:load(parse_garment(name, grams, absorbency)))
     ["UNLOAD"] => :command(:unload)
     [word, ..] if is_command(word) => fail Refusal.bad_arguments
@@ -20,7 +22,7 @@ pub fn parse(line: [u8]) -> Request {
   }
 }
 
-fn is_command(word: Str) -> Bool { word is "DRUM" | "LOAD" | "UNLOAD" }
+fn is_command(word: Str) -> Bool { word is "DRUM" | "OPEN" | "CLOSE" | "LOAD" | "UNLOAD" }
 
 fn parse_garment(name: Str, grams: Str, absorbency: Str) -> Garment {
   Garment {

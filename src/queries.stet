@@ -13,7 +13,7 @@ DrumReply is Json
 // Returns the reply.
 pub fn run(state: State, query: Query) -> Text {
   body = match query {
-    :drum => json.encode(describe_drum(state.laundry))
+    :drum => json.encode(describe_drum(state.hardware.laundry))
   }
 
   "OK {body}"

@@ -3,3 +3,7 @@ pub type Refusal =
   | unknown_command
   | bad_arguments  // There are too many or too few, or one is malformed or out of range.
   | drum_full      // The garment wouldn't fit.
+  | door_open
+  | door_closed
+  | door_locked
+  | no_power

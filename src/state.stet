@@ -1,9 +1,9 @@
 // The stored data, and the rules that every change to it has to follow.
 import server/saved_state
 import server/store
-import ./laundry { Laundry }
+import ./hardware { Hardware }
 
-pub type State { pub laundry: Laundry = Laundry.empty() }
+pub type State { pub hardware: Hardware = Hardware.new() }
 
 pub State is store.Tables
 

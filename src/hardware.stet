@@ -1,0 +1,172 @@
+// The machine's body: its door, drum, valves and meters. A controller only sees it through Sensors
+// and drives it through Outputs. The interlocks are here, so they hold whatever a controller asks.
+import bytes { Bytes }
+import ./laundry { Garment, Laundry }
+import ./refusal { Refusal }
+import ./speed { allowed_rpm, clinging_rpm, Rpm, tumbling_rpm }
+import ./tub { Amount, Tub }
+
+// Any more free water than this would spill out of an open door.
+pub const sill_ml = 4_000
+
+pub const inlet_ml_per_second = 200
+pub const pump_ml_per_second = 300
+pub const heater_watts = 2_000
+const valve_watts = 8
+const pump_watts = 40
+
+// Laundry soaks faster than the inlet runs, so the level only rises once the laundry is saturated.
+const soak_ml_per_second = 250
+const wring_ml_per_second = 120
+
+pub const motor_rpm_per_second = 20
+const coasting_rpm_per_second = 10
+
+pub type Door = open | closed | locked
+
+pub data Outputs { rpm: Rpm = 0, inlet: Bool = false, pump: Bool = false, heater: Bool = false }
+
+// There's no scale here, so a controller can't know what the laundry weighs.
+pub data Sensors {
+  level_ml: Amount,
+  metered_ml: Amount,
+  millicelsius: Int,
+  suds_ppm: Int,
+  imbalance_grams: Int,
+}
+
+pub type Hardware {
+  pub readonly has_power: Bool = true,
+  pub readonly door: Door = :open,
+  pub readonly rpm: Rpm = 0,
+  pub readonly imbalance_grams: Int = 0,  // This is 0 while the laundry is loose.
+  pub readonly laundry: Laundry = Laundry.empty(),
+  pub readonly tub: Tub = Tub.empty(),
+  pub readonly metered_joules: Amount = 0,
+  times_clung: Int = 0,  // This seeds each arrangement of the laundry, so that a run repeats.
+}
+  // **The door** is locked whenever the drum is turning or the water is above the sill.
+  claim @door is :locked or (@rpm == 0 and @tub.level_ml <= sill_ml)
+  // **The speed** is never more than the measured imbalance allows.
+  claim @rpm <= allowed_rpm(@imbalance_grams)
+
+pub Hardware is Bytes
+
+pub fn Hardware.new() -> Hardware { Hardware {} }
+
+pub fn Hardware.sensors(self) -> Sensors {
+  Sensors {
+    level_ml: @tub.level_ml,
+    metered_ml: @tub.metered_ml,
+    millicelsius: @tub.millicelsius(),
+    suds_ppm: @tub.suds_ppm(),
+    imbalance_grams: @imbalance_grams,
+  }
+}
+
+// ## The door
+
+pub fn Hardware.open_door(edit self) {
+  claim succeeds == (old @door is not :locked)
+
+  if @door is :locked { fail Refusal.door_locked }
+  @door = :open
+}
+
+pub fn Hardware.close_door(edit self) {
+  if @door is :open { @door = :closed }
+}
+
+pub fn Hardware.lock_door(edit self) {
+  if not @has_power { fail Refusal.no_power }
+  if @door is :open { fail Refusal.door_open }
+  @door = :locked
+}
+
+// The latch needs power to move, so a power cut leaves it as it was.
+pub fn Hardware.unlock_door_if_safe(edit self) {
+  // With power, the door isn't kept locked once it's safe.
+  claim if @has_power and @rpm == 0 and @tub.level_ml <= sill_ml { @door is not :locked }
+  claim if not @has_power { @door == old @door }
+
+  if @door is :locked and @has_power and @rpm == 0 and @tub.level_ml <= sill_ml { @door = :closed }
+}
+
+pub fn Hardware.load(edit self, take garment: Garment) {
+  @check_door_is_open()
+  @laundry.add(garment)
+}
+
+pub fn Hardware.unload(edit self) {
+  @check_door_is_open()
+  @laundry = Laundry.empty()
+  @tub.remove_laundry()
+}
+
+fn Hardware.check_door_is_open(self) {
+  match @door {
+    :open => {}
+    :closed => fail Refusal.door_closed
+    :locked => fail Refusal.door_locked
+  }
+}
+
+// ## Running
+
+pub fn Hardware.add_detergent(edit self, ml: Amount) { @tub.add_detergent(ml) }
+
+pub fn Hardware.set_power(edit self, is_on: Bool) { @has_power = is_on }
+
+// Lets one second pass. The outputs only take effect with the power on and the door locked.
+pub fn Hardware.run_second(edit self, requested: Outputs) {
+  // The measurement that limits the speed is of the laundry as it is now, and is never stale.
+  claim @imbalance_grams == @laundry.imbalance_grams(@tub.soaked_ml)
+
+  outputs = if @has_power and @door is :locked { requested } else { Outputs {} }
+  rpm = next_rpm(@rpm, outputs.rpm, @has_power)
+  if rpm < clinging_rpm {
+    @laundry.fall()
+  } else if @rpm < clinging_rpm {
+    @laundry.cling(@tub.soaked_ml, seed: @times_clung)
+    @times_clung += 1
+  }
+
+  @metered_joules += watts(outputs, rpm)
+  move_water(edit @tub, outputs, rpm, @laundry.capacity_ml())
+
+  // Wringing can make an even load uneven, so the imbalance is measured every second. A spring
+  // brake, which needs no power, then holds the drum to the limit.
+  @imbalance_grams = @laundry.imbalance_grams(@tub.soaked_ml)
+  @rpm = min(rpm, allowed_rpm(@imbalance_grams))
+}
+
+fn next_rpm(rpm: Rpm, target: Rpm, has_power: Bool) -> Rpm {
+  if target >= rpm { return min(target, rpm + motor_rpm_per_second) }
+  max(target, rpm - if has_power { motor_rpm_per_second } else { coasting_rpm_per_second })
+}
+
+fn watts(outputs: Outputs, rpm: Rpm) -> Amount {
+  var total = 0
+  if outputs.rpm > 0 { total += 60 + rpm / 4 }
+  if outputs.inlet { total += valve_watts }
+  if outputs.pump { total += pump_watts }
+  if outputs.heater { total += heater_watts }
+  total
+}
+
+fn move_water(edit tub: Tub, outputs: Outputs, rpm: Rpm, capacity_ml: Amount) {
+  if outputs.inlet { tub.fill(inlet_ml_per_second) }
+  if outputs.heater { tub.heat(heater_watts) }
+  if outputs.rpm == tumbling_rpm and rpm < clinging_rpm {
+    tub.soak(soak_ml_per_second, capacity_ml)
+  }
+
+  if rpm > clinging_rpm {
+    tub.wring(wring_ml_per_second, capacity_ml * kept_percent(rpm) / 100)
+  }
+
+  if outputs.pump { tub.pump(pump_ml_per_second) }
+}
+
+// How much of its capacity the laundry keeps: about half at 600 rpm, and a quarter at 1,400.
+fn kept_percent(rpm: Rpm) -> Amount { 60_000 / (500 + rpm * 4 / 3) }
