@@ -1,0 +1,95 @@
+// The programs on the dial, and how long each stage should take a healthy machine.
+import ./hardware { heater_watts, inlet_ml_per_second, pump_ml_per_second }
+import ./speed { Rpm }
+import ./tub { joules_per_liter_degree, tap_millicelsius }
+
+pub table Program | celsius: Int | wash_seconds: Int | rpm: Rpm | spin_seconds: Int {
+  quick           | 30           | 480               | 1_000    | 240
+  cotton          | 40           | 1_800             | 1_400    | 480
+  hot             | 60           | 2_400             | 1_400    | 480
+  delicate        | 30           | 900               | 600      | 240
+  rinse           | 15           | 0                 | 1_000    | 300
+  spin            | 15           | 0                 | 1_400    | 300
+}
+
+// No stage may run for longer than its `max_seconds`, however slow a part is.
+pub table Stage | max_seconds: Int {
+  sense         | 900  // Wets the laundry until it takes no more, to learn the load.
+  fill          | 600
+  heat          | 7_200
+  wash          | 3_600
+  drain         | 600
+  refill        | 600
+  rinse         | 180
+  balance       | 30  // Turns just fast enough to measure the imbalance.
+  retumble      | 45
+  spin          | 600
+  stop          | 600  // Brakes and pumps out. Every cycle ends with it, however it went.
+}
+
+pub fn Program.stages(self) -> List<Stage> {
+  match self {
+    :quick | :cotton | :hot | :delicate => [
+      :sense,
+      :fill,
+      :heat,
+      :wash,
+      :drain,
+      :refill,
+      :rinse,
+      :drain,
+      :refill,
+      :rinse,
+      :drain,
+      :balance,
+      :spin,
+      :stop,
+    ]
+    :rinse => [:sense, :refill, :rinse, :drain, :balance, :spin, :stop]
+    :spin => [:drain, :balance, :spin, :stop]
+  }
+}
+
+// Sensing is done once the level stands this high.
+pub const sensing_level_ml = 5_000
+
+// Laundry that soaks up more than this is too heavy to wash.
+pub const max_soaked_ml = 30_000
+pub type SoakedMl = Int where 0 <= it <= max_soaked_ml
+
+// A program, fitted to a load.
+pub data Recipe {
+  program: Program,
+  soaked_ml: SoakedMl = 8_000,  // Until it's sensed, this is a guess at an average load.
+  is_spin_slowed: Bool = false,
+}
+
+pub fn Recipe.wash_level_ml(self) -> Int { 6_000 + @soaked_ml / 4 }
+
+pub fn Recipe.rinse_level_ml(self) -> Int { 12_000 + @soaked_ml / 2 }
+
+pub fn Recipe.millicelsius(self) -> Int { @program.celsius * 1_000 }
+
+pub fn Recipe.seconds(self, stage: Stage) -> Int {
+  claim 1 <= result <= stage.max_seconds
+
+  // The inlet is shut a second late at worst, so a level can be this much over its mark.
+  overshoot_ml = inlet_ml_per_second
+  match stage {
+    :sense => 180
+    :fill => (@wash_level_ml() - sensing_level_ml).ceil_div(inlet_ml_per_second)
+    :heat => {
+      water_ml = @wash_level_ml() + overshoot_ml + @soaked_ml
+      rise = @millicelsius() - tap_millicelsius
+      1 + water_ml * rise * joules_per_liter_degree / (heater_watts * 1_000_000)
+    }
+    // The heaviest load is washed half as long again as an empty drum.
+    :wash =>
+      max(1, @program.wash_seconds + @program.wash_seconds * @soaked_ml / (2 * max_soaked_ml))
+    :drain => (@rinse_level_ml() + overshoot_ml).ceil_div(pump_ml_per_second)
+    :refill => @rinse_level_ml().ceil_div(inlet_ml_per_second)
+    :rinse | :balance | :retumble => stage.max_seconds
+    :spin => @program.spin_seconds + if @is_spin_slowed { 120 } else { 0 }
+    :stop => 100
+  }
+}

@@ -1,0 +1,111 @@
+// The stages that a cycle has left, and its finish time. Every method that moves the finish time
+// has to be given a reason.
+import bytes { Bytes }
+import ./program { Program, Recipe, Stage }
+
+pub type Reason =
+  | load_size  // The load isn't the average one. This is negative for a light load.
+  | retumble
+  | slow_spin  // A slower spin runs for longer.
+  | extra_rinse
+  | slow_fill
+  | slow_heat
+  | slow_drain
+  | power_cut
+  | stopped_early  // The rest was dropped, for a fault or a cancel.
+
+pub type Seconds = Int where it >= 0
+
+pub type Schedule {
+  pub readonly recipe: Recipe,
+  pub readonly stage: Stage,
+  pub readonly spent: Seconds = 0,  // In this stage.
+  pub readonly left: Seconds,       // In this stage.
+  pub readonly upcoming: List<Stage>,
+  pub readonly quoted: Int,           // How long the whole cycle was to take, when it started.
+  pub readonly elapsed: Seconds = 0,  // Since it started.
+  pub readonly delays: Map<Reason, Int> = Map(),
+}
+  // **The finish time** is always the one that was quoted, plus the delays that are listed.
+  claim @elapsed + @left + @upcoming.sum(stage => @recipe.seconds(stage))
+    == @quoted + @delays.values().sum()
+  claim @left <= @stage.max_seconds - @spent
+
+pub Schedule is Bytes
+
+pub fn Schedule.new(program: Program) -> Schedule {
+  recipe = Recipe { program }
+  var upcoming = program.stages()
+  quoted = upcoming.sum(stage => recipe.seconds(stage))
+  first = upcoming.remove(0)
+  Schedule { recipe, stage: first, left: recipe.seconds(first), upcoming, quoted }
+}
+
+pub fn Schedule.remaining(self) -> Int { @left + total_seconds(@recipe, @upcoming) }
+
+fn total_seconds(recipe: Recipe, stages: [Stage]) -> Int {
+  stages.sum(stage => recipe.seconds(stage))
+}
+
+// How much longer than planned this stage may still be made.
+pub fn Schedule.slack(self) -> Seconds { @stage.max_seconds - @spent - @left }
+
+// ## Keeping to the plan
+
+pub fn Schedule.spend_second(edit self) {
+  require @left > 0
+
+  @left -= 1
+  @spent += 1
+  @elapsed += 1
+}
+
+pub fn Schedule.begin_next_stage(edit self) {
+  require @left == 0, @upcoming.size > 0
+
+  @stage = @upcoming.remove(0)
+  @spent = 0
+  @left = @recipe.seconds(@stage)
+}
+
+// ## Departing from it
+
+// A second passes, and the cycle gets no further.
+pub fn Schedule.lose_second(edit self, reason: Reason) {
+  @elapsed += 1
+  add_delay(edit @delays, reason, 1)
+}
+
+pub fn Schedule.extend_stage(edit self, reason: Reason, seconds: Seconds) {
+  require seconds <= @slack()
+
+  @left += seconds
+  add_delay(edit @delays, reason, seconds)
+}
+
+pub fn Schedule.end_stage(edit self, reason: Reason) {
+  add_delay(edit @delays, reason, -@left)
+  @left = 0
+}
+
+// Adds stages that run right after this one.
+pub fn Schedule.insert(edit self, reason: Reason, take stages: List<Stage>) {
+  add_delay(edit @delays, reason, total_seconds(@recipe, stages))
+  @upcoming = stages + @upcoming
+}
+
+pub fn Schedule.drop_upcoming(edit self, reason: Reason) {
+  add_delay(edit @delays, reason, -total_seconds(@recipe, @upcoming))
+  @upcoming = []
+}
+
+// The new recipe applies from the next stage.
+pub fn Schedule.change_recipe(edit self, reason: Reason, recipe: Recipe) {
+  change = total_seconds(recipe, @upcoming) - total_seconds(@recipe, @upcoming)
+  add_delay(edit @delays, reason, change)
+  @recipe = recipe
+}
+
+fn add_delay(edit delays: Map<Reason, Int>, reason: Reason, seconds: Int) {
+  delays[reason] = (delays.get(reason) else 0) + seconds
+}
