@@ -7,3 +7,4 @@ pub type Refusal =
   | door_closed
   | door_locked
   | no_power
+  | busy  // A cycle is running.

@@ -1,0 +1,87 @@
+// The controller for one cycle. Each second it chooses its outputs, and then reviews what the
+// sensors show. It never sees the laundry itself.
+import bytes { Bytes }
+import ./hardware { Outputs, Sensors }
+import ./program { max_soaked_ml, Program, Recipe, sensing_level_ml, SoakedMl }
+import ./schedule { Schedule }
+import ./speed { clinging_rpm, Rpm, tumbling_rpm }
+
+// The load is inferred by supposing that it holds twice its own weight in water.
+const typical_absorbency = 200
+
+pub type Fault =
+  | overloaded  // The laundry soaked up more water than the machine can handle.
+
+pub type Outcome = finished | faulted(Fault)
+
+pub type Cycle {
+  pub readonly schedule: Schedule,
+  pub readonly outcome: Outcome = :finished,  // How it will end, unless something more goes wrong.
+  pub readonly load_grams: Int? = none,       // As inferred. It's none until it's sensed.
+  pub readonly spin_rpm: Rpm? = none,         // It's none until a speed is chosen.
+  unseen_at_start_ml: Int,
+}
+
+pub Cycle is Bytes
+
+pub fn Cycle.new(program: Program, sensors: Sensors) -> Cycle {
+  Cycle { schedule: Schedule.new(program), unseen_at_start_ml: unseen_ml(sensors) }
+}
+
+// The water that has been metered, but doesn't show in the level.
+fn unseen_ml(sensors: Sensors) -> Int { sensors.metered_ml - sensors.level_ml }
+
+// This is only right while the load is being sensed, before anything is pumped out.
+fn Cycle.soaked_ml(self, sensors: Sensors) -> Int { unseen_ml(sensors) - @unseen_at_start_ml }
+
+pub fn Cycle.outputs(self, sensors: Sensors) -> Outputs {
+  recipe = @schedule.recipe
+  match @schedule.stage {
+    :sense => Outputs { rpm: tumbling_rpm, inlet: sensors.level_ml < sensing_level_ml }
+    :fill => Outputs { rpm: tumbling_rpm, inlet: sensors.level_ml < recipe.wash_level_ml() }
+    :refill => Outputs { rpm: tumbling_rpm, inlet: sensors.level_ml < recipe.rinse_level_ml() }
+    :heat => Outputs { rpm: tumbling_rpm, heater: sensors.millicelsius < recipe.millicelsius() }
+    :wash | :rinse | :retumble => Outputs { rpm: tumbling_rpm }
+    :balance => Outputs { rpm: clinging_rpm }
+    :spin => Outputs { rpm: @spin_rpm else panic("a balance comes before a spin"), pump: true }
+    :drain | :stop => Outputs { pump: true }
+  }
+}
+
+// Accounts for a second that has just been run. The cycle is over once no time remains.
+pub fn Cycle.review(edit self, sensors: Sensors) {
+  @schedule.spend_second()
+  if @schedule.stage is :sense and @soaked_ml(sensors) > max_soaked_ml {
+    @stop_early(:faulted(:overloaded))
+  } else if @schedule.left == 0 {
+    @complete_stage(sensors)
+  }
+
+  @move_on_if_due()
+}
+
+fn Cycle.move_on_if_due(edit self) {
+  if @schedule.left == 0 and not @schedule.upcoming.is_empty() { @schedule.begin_next_stage() }
+}
+
+fn Cycle.complete_stage(edit self, sensors: Sensors) {
+  match @schedule.stage {
+    :sense => @fit_to_load(sensors)
+    :balance => @spin_rpm = @schedule.recipe.program.rpm
+    :fill | :heat | :wash | :drain | :refill | :rinse | :retumble | :spin | :stop => {}
+  }
+}
+
+fn Cycle.fit_to_load(edit self, sensors: Sensors) {
+  soaked_ml = SoakedMl(@soaked_ml(sensors))
+  @load_grams = soaked_ml * 100 / typical_absorbency
+  @schedule.change_recipe(:load_size, Recipe { ..@schedule.recipe, soaked_ml })
+}
+
+// Skips to the last stage, which leaves the machine as safe to open as it can.
+fn Cycle.stop_early(edit self, outcome: Outcome) {
+  @schedule.end_stage(:stopped_early)
+  @schedule.drop_upcoming(:stopped_early)
+  @schedule.insert(:stopped_early, [:stop])
+  @outcome = outcome
+}

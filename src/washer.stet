@@ -1,0 +1,84 @@
+// The whole machine: its body, the cycle that's running in it, and the simulated clock.
+import bytes { Bytes }
+import ./cycle { Cycle }
+import ./hardware { Hardware, Outputs }
+import ./laundry { Garment }
+import ./name { Name }
+import ./program { Program }
+import ./refusal { Refusal }
+import ./schedule { Seconds }
+
+// This is all that the drawer holds.
+pub type DetergentMl = Int where 0 <= it <= 500
+
+pub data Order { roommate: Name, program: Program, detergent_ml: DetergentMl }
+
+pub data Usage { water_ml: Int = 0, energy_joules: Int = 0 }
+
+pub fn Usage.plus(self, more: Usage) -> Usage {
+  Usage { water_ml: @water_ml + more.water_ml, energy_joules: @energy_joules + more.energy_joules }
+}
+
+fn Usage.minus(self, less: Usage) -> Usage {
+  Usage { water_ml: @water_ml - less.water_ml, energy_joules: @energy_joules - less.energy_joules }
+}
+
+// One roommate's turn at the machine. Once its cycle is over, it's their receipt.
+pub data Run { id: Int, order: Order, started_at: Seconds, cycle: Cycle, used: Usage = Usage {} }
+
+pub type Washer {
+  pub readonly now: Seconds = 0,
+  pub readonly hardware: Hardware = Hardware.new(),
+  pub readonly run: Run? = none,
+  runs_started: Int = 0,
+}
+
+pub Washer is Bytes
+
+pub fn Washer.new() -> Washer { Washer {} }
+
+pub fn Washer.meters(self) -> Usage { read_meters(@hardware) }
+
+fn read_meters(hardware: Hardware) -> Usage {
+  Usage { water_ml: hardware.tub.metered_ml, energy_joules: hardware.metered_joules }
+}
+
+pub fn Washer.open_door(edit self) { @hardware.open_door() }
+
+pub fn Washer.close_door(edit self) { @hardware.close_door() }
+
+pub fn Washer.load(edit self, take garment: Garment) { @hardware.load(garment) }
+
+pub fn Washer.unload(edit self) { @hardware.unload() }
+
+// Returns the new run's id.
+pub fn Washer.start(edit self, take order: Order) -> Int {
+  if @run is not none { fail Refusal.busy }
+  @hardware.lock_door()
+  @hardware.add_detergent(order.detergent_ml)
+  @runs_started += 1
+  cycle = Cycle.new(order.program, @hardware.sensors())
+  @run = Run { id: @runs_started, order, started_at: @now, cycle }
+  @runs_started
+}
+
+// Lets one second pass, and returns the run if that ended it.
+pub fn Washer.tick(edit self) -> Run? {
+  @now += 1
+  if edit @run is some(run) {
+    run_second(edit @hardware, edit run)
+    if run.cycle.schedule.remaining() > 0 { return none }
+  } else {
+    @hardware.run_second(Outputs {})
+  }
+
+  @hardware.unlock_door_if_safe()
+  @run.take()
+}
+
+fn run_second(edit hardware: Hardware, edit run: Run) {
+  before = read_meters(hardware)
+  hardware.run_second(run.cycle.outputs(hardware.sensors()))
+  run.used = run.used.plus(read_meters(hardware).minus(before))
+  run.cycle.review(hardware.sensors())
+}

@@ -1,0 +1,98 @@
+// These tests run whole cycles, and look at the machine as a roommate would.
+import ./laundry { Absorbency, Grams }
+import ./program { Stage }
+import ./schedule { Reason }
+
+// So many garments, each of this weight and absorbency.
+type Pile = (Int, Grams, Absorbency)
+
+// This weighs 4 kg and soaks up 8 liters, just as the first quote supposes.
+const average_load: Pile = (40, 100, 200)
+
+fn started(program: Program, piles: [Pile], detergent_ml: DetergentMl = 0) -> Washer {
+  var washer = Washer.new()
+  for (count, grams, absorbency) in piles {
+    for _ in 0..count { washer.load(Garment { name: "thing", grams, absorbency }) }
+  }
+
+  washer.close_door()
+  _ = washer.start(Order { roommate: "ann", program, detergent_ml })
+  washer
+}
+
+fn Washer.cycle(self) -> Cycle { @run?.cycle else panic("no cycle is running") }
+
+fn Washer.run_until(edit self, stage: Stage) {
+  while @cycle().schedule.stage != stage { _ = @tick() }
+}
+
+fn Washer.run_for(edit self, seconds: Int) {
+  for _ in 0..seconds { expect @tick() is none }
+}
+
+fn Washer.finish(edit self) -> Run {
+  loop {
+    if @tick() is some(receipt) { return receipt }
+  }
+}
+
+fn receipt_for(program: Program, piles: [Pile], detergent_ml: DetergentMl = 0) -> Run {
+  var washer = started(program, piles, detergent_ml)
+  washer.finish()
+}
+
+fn Run.delay(self, reason: Reason) -> Int { @cycle.schedule.delays.get(reason) else 0 }
+
+fn Run.reasons(self) -> List<Reason> { Reason.all.filter(reason => @delay(reason) != 0) }
+
+test "an average load finishes when it was quoted to, behind a door that stays locked till then" {
+  var washer = started(each(Program.all), [average_load])
+  quoted = washer.cycle().schedule.quoted
+  for second in 1..quoted {
+    washer.run_for(1)
+    expect washer.cycle().schedule.remaining() == quoted - second
+    expect washer.hardware.door is :locked
+  }
+
+  expect washer.tick() is some(receipt) and receipt.cycle.outcome is :finished
+  expect washer.hardware.door is :closed and washer.hardware.tub.level_ml == 0
+}
+
+test "a cotton wash uses the water and the heat that its load needs" {
+  var washer = started(:cotton, [average_load])
+  washer.run_until(:wash)
+  expect washer.hardware.tub.millicelsius() / 1_000 == 40
+
+  // The laundry takes 8 liters, the wash 8 more, and each rinse 16.
+  receipt = washer.finish()
+  expect receipt.used.water_ml == 48_000 and receipt.used == washer.meters()
+
+  // Warming 16 liters by 25 degrees takes 1.67 MJ. The motor adds 0.26 MJ in the 3,600 s that it
+  // tumbles, and 0.19 MJ in the spin. The pump and the valve add 0.03 MJ.
+  expect 2_140_000 < receipt.used.energy_joules < 2_160_000
+}
+
+test "the load is inferred from the water, so towels seem heavier than they are" {
+  expect receipt_for(:quick, [average_load]).cycle.load_grams == 4_000
+  expect receipt_for(:quick, [(40, 100, 400)]).cycle.load_grams == 8_000
+  expect receipt_for(:quick, [(40, 100, 50)]).cycle.load_grams == 1_000
+  expect receipt_for(:quick, []).cycle.load_grams == 0
+  expect receipt_for(:spin, [average_load]).cycle.load_grams is none
+}
+
+test "a heavy load takes longer and uses more than a light one, and the delay says why" {
+  light = receipt_for(:cotton, [(10, 100, 200)])
+  heavy = receipt_for(:cotton, [(80, 100, 200)])
+  expect light.reasons() == [:load_size] and heavy.reasons() == [:load_size]
+  expect light.delay(:load_size) < 0 < heavy.delay(:load_size)
+  expect light.used.water_ml < heavy.used.water_ml
+  expect light.used.energy_joules < heavy.used.energy_joules
+}
+
+test "laundry that soaks up over 30 liters is drained and handed back" {
+  expect receipt_for(:quick, [(75, 100, 400)]).cycle.outcome is :finished
+
+  var washer = started(:quick, [(76, 100, 400)])
+  expect washer.finish().cycle.outcome is :faulted(:overloaded)
+  expect washer.hardware.door is :closed
+}
