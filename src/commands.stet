@@ -6,10 +6,15 @@ import ./state { State }
 // Returns the reply.
 pub fn run(edit state: State, command: Command) -> Text {
   match command {
-    :open_door => state.hardware.open_door()
-    :close_door => state.hardware.close_door()
-    :load(garment) => state.hardware.load(garment)
-    :unload => state.hardware.unload()
+    :open_door => state.washer.open_door()
+    :close_door => state.washer.close_door()
+    :load(garment) => state.washer.load(garment)
+    :unload => state.washer.unload()
+    :start(order) => return "OK {state.start(order)}"
+    :advance(seconds) => {
+      state.advance(seconds)
+      return "OK {state.washer.now}"
+    }
   }
 
   "OK"

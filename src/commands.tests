@@ -1,4 +1,5 @@
 // These tests speak the protocol to a State, with no network or disk.
+import json
 import ./queries
 
 // A refused request's draft is discarded, as it is in the store.
@@ -26,6 +27,12 @@ fn state_after(lines: [Str]) -> State {
   state
 }
 
+// Returns the JSON in a query's reply.
+fn ask(state: State, line: Str) -> json.Doc {
+  var draft = copy state
+  json.parse(send(edit draft, line).trim_prefix("OK "))
+}
+
 test "a malformed request is refused" {
   var state = State.new()
   expect send(edit state, each("", "HELLO", "load sock 30 100")) == "ERR unknown_command"
@@ -38,6 +45,12 @@ test "a malformed request is refused" {
     "LOAD sock 30 -1",
     "LOAD sock 99999999999999999999 1",
     "UNLOAD sock",
+    "START ann cotton",
+    "START ann wool 0",
+    "START ann cotton 501",
+    "ADVANCE 86401",
+    "ADVANCE -1",
+    "RECEIPT one",
   ] {
     expect send(edit state, line) == "ERR bad_arguments"
   }
@@ -56,4 +69,54 @@ test "laundry only goes through an open door" {
   var state = state_after(["CLOSE"])
   expect send(edit state, each("LOAD sock 30 100", "UNLOAD")) == "ERR door_closed"
   send_all(edit state, ["OPEN", "LOAD sock 30 100", "UNLOAD"])
+}
+
+test "a cycle needs a shut door, and then keeps it shut and keeps others waiting" {
+  var state = State.new()
+  expect send(edit state, "START ann quick 30") == "ERR door_open"
+  send_all(edit state, ["CLOSE"])
+  expect send(edit state, "START ann quick 30") == "OK 1"
+  send_all(edit state, ["CLOSE"])
+  expect send(edit state, each("OPEN", "LOAD sock 30 100", "UNLOAD")) == "ERR door_locked"
+  expect send(edit state, "START bo quick 30") == "ERR busy"
+  expect send(edit state, "RECEIPT 1") == "ERR no_such_receipt"
+
+  expect send(edit state, "ADVANCE 86400") == "OK 86400"
+  expect send(edit state, "START bo quick 30") == "OK 2"
+}
+
+test "a new machine's status" {
+  var state = State.new()
+  expect send(edit state, "STATUS")
+    == `OK {"now":0,"door":"open","rpm":0,"imbalance_grams":0,"level_ml":0,"celsius":15,`
+      + `"suds_ppm":0,"meters":{"water_ml":0,"energy_joules":0},"cycle":null}`
+}
+
+test "a cycle is reported as it runs, and then in a receipt" {
+  var state = state_after(["LOAD boot 500 0", "CLOSE", "ADVANCE 16", "START ann spin 0"])
+  send_all(edit state, ["ADVANCE 200"])
+  status = ask(state, "STATUS")
+  expect status.at("rpm").int() == 1_400 and status.at("imbalance_grams").int() == 500
+  expect status.at("cycle").at("state").text() == "running"
+  expect status.at("cycle").at("stage").text() == "spin"
+  expect status.at("cycle").at("remaining_seconds").int() == 284
+  expect status.at("cycle").at("finish_at").int() == 500
+  expect ask(state, "DRUM").at("garments").item(0).at("clings_at_degrees").int() % 30 == 0
+
+  send_all(edit state, ["ADVANCE 1000"])
+  joules = state.washer.meters().energy_joules
+  expect send(edit state, "RECEIPT 1")
+    == `OK {"id":1,"roommate":"ann","program":"spin","state":"finished","stage":null,"fault":null,`
+      + `"started_at":16,"quoted_finish_at":500,"finish_at":500,"remaining_seconds":0,"delays":{},`
+      + `"sensed_load_grams":null,"spin_rpm":1400,"used":{"water_ml":0,"energy_joules":`
+      + "{joules}}}"
+}
+
+test "laundry is heavier when it comes out, and a fault is named in the receipt" {
+  var state = state_after(["LOAD duvet 9000 400", "CLOSE", "START ann quick 0", "ADVANCE 3600"])
+  receipt = ask(state, "RECEIPT 1")
+  expect receipt.at("state").text() == "faulted" and receipt.at("fault").text() == "overloaded"
+  expect send(edit state, "DRUM")
+    == `OK {"garments":[{"name":"duvet","grams":9000,"absorbency":400,"wet_grams":39200,`
+      + `"clings_at_degrees":null}]}`
 }

@@ -1,4 +1,5 @@
 // These tests run the real main on a simulated network, disk and clock.
+import tasks
 import server/scenarios { power_loss, set_disk_fault, start, write_bytes }
 
 with scenarios
@@ -44,5 +45,26 @@ test "a line that's too long closes the connection" {
     reply = write_bytes("ann", "LOAD {"x".repeat(300)} 1 1\n", 1s)
     expect reply.bytes() == "ERR line_too_long\n"
     expect reply.is_closed()
+  })
+}
+
+test "when three roommates start at once, just one gets the machine" {
+  with_server(() => {
+    simulate(only: [], () => {
+      expect send("ann", "CLOSE") == "OK"
+      replies = tasks.map(["ann", "bo", "cy"], name => send(name, "START {name} quick 30"))
+      expect replies.sorted() == ["ERR busy", "ERR busy", "OK 1"]
+    })
+  })
+}
+
+test "when one roommate opens the door as another starts, just one of them succeeds" {
+  with_server(() => {
+    simulate(only: [], () => {
+      expect send("ann", "CLOSE") == "OK"
+      (started, opened) =
+        tasks.all(() => send("ann", "START ann quick 30"), () => send("bo", "OPEN"))
+      expect (started, opened) is ("OK 1", "ERR door_locked") | ("ERR door_open", "OK")
+    })
   })
 }

@@ -1,31 +1,144 @@
 // The requests that only read, and the JSON that they reply with.
 import json { Json }
-import ./laundry { degrees_per_sector, Laundry }
+import ./cycle { Outcome }
+import ./hardware { Hardware }
+import ./laundry { degrees_per_sector }
 import ./protocol { Query }
+import ./refusal { Refusal }
+import ./schedule { Reason, Schedule }
 import ./state { State }
-
-data GarmentReply { name: Text, grams: Int, absorbency: Int, clings_at_degrees: Int? }
-data DrumReply { garments: List<GarmentReply> }
-
-GarmentReply is Json { writes_null = true }
-DrumReply is Json
+import ./washer { Run, Usage, Washer }
 
 // Returns the reply.
 pub fn run(state: State, query: Query) -> Text {
   body = match query {
-    :drum => json.encode(describe_drum(state.hardware.laundry))
+    :status => json.encode(describe_washer(state.washer))
+    :drum => json.encode(describe_drum(state.washer.hardware))
+    :receipt(id) => {
+      receipt = state.receipts.get(id) else fail Refusal.no_such_receipt
+      json.encode(describe_run(receipt))
+    }
   }
 
   "OK {body}"
 }
 
-fn describe_drum(laundry: Laundry) -> DrumReply {
-  garments = laundry.items.map(item => GarmentReply {
-    name: item.garment.name,
-    grams: item.garment.grams,
-    absorbency: item.garment.absorbency,
-    clings_at_degrees: item.sector.map(sector => sector * degrees_per_sector),
-  })
+// ## The machine
+
+data StatusReply {
+  now: Int,
+  door: Text,
+  rpm: Int,
+  imbalance_grams: Int,
+  level_ml: Int,
+  celsius: Int,
+  suds_ppm: Int,
+  meters: Usage,
+  cycle: CycleReply?,
+}
+
+StatusReply is Json { writes_null = true }
+
+fn describe_washer(washer: Washer) -> StatusReply {
+  sensors = washer.hardware.sensors()
+  StatusReply {
+    now: washer.now,
+    door: washer.hardware.door.name,
+    rpm: washer.hardware.rpm,
+    imbalance_grams: sensors.imbalance_grams,
+    level_ml: sensors.level_ml,
+    celsius: sensors.millicelsius / 1_000,
+    suds_ppm: sensors.suds_ppm,
+    meters: washer.meters(),
+    cycle: washer.run.map(describe_run),
+  }
+}
+
+// ## A cycle, running or over
+
+data CycleReply {
+  id: Int,
+  roommate: Text,
+  program: Text,
+  state: Text,
+  stage: Text?,
+  fault: Text?,
+  started_at: Int,
+  quoted_finish_at: Int,
+  finish_at: Int,
+  remaining_seconds: Int,
+  delays: Map<Text, Int>,
+  sensed_load_grams: Int?,
+  spin_rpm: Int?,
+  used: Usage,
+}
+
+CycleReply is Json { writes_null = true }
+
+fn describe_run(turn: Run) -> CycleReply {
+  schedule = turn.cycle.schedule
+  remaining = schedule.remaining()
+  CycleReply {
+    id: turn.id,
+    roommate: turn.order.roommate,
+    program: turn.order.program.name,
+    state: if remaining > 0 { "running" } else { outcome_name(turn.cycle.outcome) },
+    stage: if remaining > 0 { schedule.stage.name } else { none },
+    fault: if turn.cycle.outcome is :faulted(fault) { fault.name } else { none },
+    started_at: turn.started_at,
+    quoted_finish_at: turn.started_at + schedule.quoted,
+    finish_at: turn.started_at + schedule.elapsed + remaining,
+    remaining_seconds: remaining,
+    delays: describe_delays(schedule),
+    sensed_load_grams: turn.cycle.load_grams,
+    spin_rpm: turn.cycle.spin_rpm.map(rpm => Int(rpm)),
+    used: turn.used,
+  }
+}
+
+fn outcome_name(outcome: Outcome) -> Text {
+  match outcome {
+    :finished => "finished"
+    :faulted(_) => "faulted"
+  }
+}
+
+fn describe_delays(schedule: Schedule) -> Map<Text, Int> {
+  var delays = Map<Text, Int>()
+  for reason, seconds in schedule.delays {
+    if seconds != 0 { delays[reason.name] = seconds }
+  }
+
+  delays
+}
+
+// ## The laundry
+
+data GarmentReply {
+  name: Text,
+  grams: Int,
+  absorbency: Int,
+  wet_grams: Int,
+  clings_at_degrees: Int?,
+}
+
+data DrumReply { garments: List<GarmentReply> }
+
+GarmentReply is Json { writes_null = true }
+DrumReply is Json
+
+fn describe_drum(hardware: Hardware) -> DrumReply {
+  wet_grams = hardware.laundry.wet_grams(hardware.tub.soaked_ml)
+  var garments = List<GarmentReply>()
+  for index, item in hardware.laundry.items {
+    garments.push(GarmentReply {
+      name: item.garment.name,
+      grams: item.garment.grams,
+      absorbency: item.garment.absorbency,
+      wet_grams: wet_grams[index],
+      clings_at_degrees: item.sector.map(sector => sector * degrees_per_sector),
+    })
+  }
 
   DrumReply { garments }
 }

@@ -8,3 +8,5 @@ pub type Refusal =
   | door_locked
   | no_power
   | busy  // A cycle is running.
+  | no_such_receipt
+  | records_full  // There's no room to record another cycle.
