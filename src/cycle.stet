@@ -1,16 +1,18 @@
 // The controller for one cycle. Each second it chooses its outputs, and then reviews what the
 // sensors show. It never sees the laundry itself.
 import bytes { Bytes }
+import ./balance
 import ./hardware { Outputs, Sensors }
 import ./program { max_soaked_ml, Program, Recipe, sensing_level_ml, SoakedMl }
 import ./schedule { Schedule }
-import ./speed { clinging_rpm, Rpm, tumbling_rpm }
+import ./speed { allowed_rpm, clinging_rpm, Rpm, tumbling_rpm }
 
 // The load is inferred by supposing that it holds twice its own weight in water.
 const typical_absorbency = 200
 
 pub type Fault =
   | overloaded  // The laundry soaked up more water than the machine can handle.
+  | unbalanced  // No spin was safe.
 
 pub type Outcome = finished | faulted(Fault)
 
@@ -19,6 +21,7 @@ pub type Cycle {
   pub readonly outcome: Outcome = :finished,  // How it will end, unless something more goes wrong.
   pub readonly load_grams: Int? = none,       // As inferred. It's none until it's sensed.
   pub readonly spin_rpm: Rpm? = none,         // It's none until a speed is chosen.
+  pub readonly retumbles: Int = 0,
   unseen_at_start_ml: Int,
 }
 
@@ -53,6 +56,8 @@ pub fn Cycle.review(edit self, sensors: Sensors) {
   @schedule.spend_second()
   if @schedule.stage is :sense and @soaked_ml(sensors) > max_soaked_ml {
     @stop_early(:faulted(:overloaded))
+  } else if @schedule.stage is :spin {
+    @follow_imbalance(sensors)
   } else if @schedule.left == 0 {
     @complete_stage(sensors)
   }
@@ -67,7 +72,7 @@ fn Cycle.move_on_if_due(edit self) {
 fn Cycle.complete_stage(edit self, sensors: Sensors) {
   match @schedule.stage {
     :sense => @fit_to_load(sensors)
-    :balance => @spin_rpm = @schedule.recipe.program.rpm
+    :balance => @choose_spin(sensors)
     :fill | :heat | :wash | :drain | :refill | :rinse | :retumble | :spin | :stop => {}
   }
 }
@@ -76,6 +81,34 @@ fn Cycle.fit_to_load(edit self, sensors: Sensors) {
   soaked_ml = SoakedMl(@soaked_ml(sensors))
   @load_grams = soaked_ml * 100 / typical_absorbency
   @schedule.change_recipe(:load_size, Recipe { ..@schedule.recipe, soaked_ml })
+}
+
+fn Cycle.choose_spin(edit self, sensors: Sensors) {
+  wanted = @schedule.recipe.program.rpm
+  match balance.decide(sensors.imbalance_grams, wanted, @retumbles) {
+    :spin(rpm) => {
+      @spin_rpm = rpm
+      @schedule.change_recipe(:slow_spin, Recipe {
+        ..@schedule.recipe,
+        is_spin_slowed: rpm < wanted,
+      })
+    }
+    :retumble => {
+      @retumbles += 1
+      @schedule.insert(:retumble, [:retumble, :balance])
+    }
+    :give_up => @stop_early(:faulted(:unbalanced))
+  }
+}
+
+// Garments dry at different rates, so a spin can get worse as it goes. It's then slowed for good.
+fn Cycle.follow_imbalance(edit self, sensors: Sensors) {
+  allowed = allowed_rpm(sensors.imbalance_grams)
+  if allowed == clinging_rpm {
+    @stop_early(:faulted(:unbalanced))
+  } else if @spin_rpm is some(rpm) and rpm > allowed {
+    @spin_rpm = allowed
+  }
 }
 
 // Skips to the last stage, which leaves the machine as safe to open as it can.

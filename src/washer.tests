@@ -96,3 +96,55 @@ test "laundry that soaks up over 30 liters is drained and handed back" {
   expect washer.finish().cycle.outcome is :faulted(:overloaded)
   expect washer.hardware.door is :closed
 }
+
+// ## Balance
+
+test "one pair of jeans is retumbled three times, and then spun slower and for longer" {
+  receipt = receipt_for(:cotton, [(1, 700, 150)])
+  expect receipt.cycle.outcome is :finished
+  expect receipt.cycle.retumbles == 3 and receipt.cycle.spin_rpm == 800
+  expect receipt.delay(:retumble) == 3 * 75 and receipt.delay(:slow_spin) == 120
+}
+
+test "a load that's even enough for its program isn't retumbled" {
+  receipt = receipt_for(:delicate, [(1, 700, 150)])
+  expect receipt.cycle.retumbles == 0 and receipt.cycle.spin_rpm == 600
+  expect receipt.reasons() == [:load_size]
+}
+
+test "one sodden bath mat is never spun, and stops the cycle after six retumbles" {
+  var washer = started(:quick, [(1, 1_500, 250)])
+  loop {
+    expect washer.hardware.rpm <= 100
+    receipt = washer.tick() else continue
+    expect receipt.cycle.outcome is :faulted(:unbalanced)
+    expect receipt.cycle.retumbles == 6 and receipt.cycle.spin_rpm is none
+    break
+  }
+
+  expect washer.hardware.door is :closed
+}
+
+test "a retumble rearranges the laundry, and can win back the full speed" {
+  var washer = started(:cotton, [(2, 500, 200)]), receipts = List<Run>()
+  for _ in 0..10 {
+    receipts.push(washer.finish())
+    _ = washer.start(Order { roommate: "ann", program: :spin, detergent_ml: 0 })
+  }
+
+  expect receipts.any(receipt => receipt.cycle.retumbles > 0 and receipt.cycle.spin_rpm == 1_400)
+}
+
+test "a spin slows down when wringing makes the load uneven" {
+  // While it's wet, the towel weighs as much as the boots.
+  var washer = started(:cotton, [(1, 500, 300), (1, 2_000, 0)])
+  washer.run_until(:spin)
+  expect washer.cycle().spin_rpm == 1_400
+  expect washer.finish().cycle.spin_rpm == 1_000
+}
+
+test "a spin stops when wringing leaves no speed safe" {
+  var washer = started(:cotton, [(1, 1_500, 400), (1, 7_500, 0)])
+  washer.run_until(:spin)
+  expect washer.finish().cycle.outcome is :faulted(:unbalanced)
+}
