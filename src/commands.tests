@@ -108,7 +108,8 @@ test "a cycle is reported as it runs, and then in a receipt" {
   expect send(edit state, "RECEIPT 1")
     == `OK {"id":1,"roommate":"ann","program":"spin","state":"finished","stage":null,"fault":null,`
       + `"started_at":16,"quoted_finish_at":500,"finish_at":500,"remaining_seconds":0,"delays":{},`
-      + `"sensed_load_grams":null,"retumbles":0,"spin_rpm":1400,"used":{"water_ml":0,"energy_joules":`
+      + `"sensed_load_grams":null,"extra_rinses":0,"retumbles":0,"spin_rpm":1400,`
+      + `"used":{"water_ml":0,"energy_joules":`
       + "{joules}}}"
 }
 

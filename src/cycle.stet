@@ -10,9 +10,13 @@ import ./speed { allowed_rpm, clinging_rpm, Rpm, tumbling_rpm }
 // The load is inferred by supposing that it holds twice its own weight in water.
 const typical_absorbency = 200
 
+const max_clean_suds_ppm = 500
+const max_extra_rinses = 2
+
 pub type Fault =
   | overloaded  // The laundry soaked up more water than the machine can handle.
   | unbalanced  // No spin was safe.
+  | too_sudsy   // The last extra rinse still had suds in it.
 
 pub type Outcome = finished | faulted(Fault)
 
@@ -22,6 +26,7 @@ pub type Cycle {
   pub readonly load_grams: Int? = none,       // As inferred. It's none until it's sensed.
   pub readonly spin_rpm: Rpm? = none,         // It's none until a speed is chosen.
   pub readonly retumbles: Int = 0,
+  pub readonly extra_rinses: Int = 0,
   unseen_at_start_ml: Int,
 }
 
@@ -72,8 +77,9 @@ fn Cycle.move_on_if_due(edit self) {
 fn Cycle.complete_stage(edit self, sensors: Sensors) {
   match @schedule.stage {
     :sense => @fit_to_load(sensors)
+    :rinse => if not @schedule.upcoming.has(:rinse) { @check_suds(sensors) }
     :balance => @choose_spin(sensors)
-    :fill | :heat | :wash | :drain | :refill | :rinse | :retumble | :spin | :stop => {}
+    :fill | :heat | :wash | :drain | :refill | :retumble | :spin | :stop => {}
   }
 }
 
@@ -81,6 +87,13 @@ fn Cycle.fit_to_load(edit self, sensors: Sensors) {
   soaked_ml = SoakedMl(@soaked_ml(sensors))
   @load_grams = soaked_ml * 100 / typical_absorbency
   @schedule.change_recipe(:load_size, Recipe { ..@schedule.recipe, soaked_ml })
+}
+
+fn Cycle.check_suds(edit self, sensors: Sensors) {
+  if sensors.suds_ppm <= max_clean_suds_ppm { return }
+  if @extra_rinses >= max_extra_rinses { return @stop_early(:faulted(:too_sudsy)) }
+  @extra_rinses += 1
+  @schedule.insert(:extra_rinse, [:drain, :refill, :rinse])
 }
 
 fn Cycle.choose_spin(edit self, sensors: Sensors) {

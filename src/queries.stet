@@ -69,6 +69,7 @@ data CycleReply {
   remaining_seconds: Int,
   delays: Map<Text, Int>,
   sensed_load_grams: Int?,
+  extra_rinses: Int,
   retumbles: Int,
   spin_rpm: Int?,
   used: Usage,
@@ -92,6 +93,7 @@ fn describe_run(turn: Run) -> CycleReply {
     remaining_seconds: remaining,
     delays: describe_delays(schedule),
     sensed_load_grams: turn.cycle.load_grams,
+    extra_rinses: turn.cycle.extra_rinses,
     retumbles: turn.cycle.retumbles,
     spin_rpm: turn.cycle.spin_rpm.map(rpm => Int(rpm)),
     used: turn.used,

@@ -148,3 +148,25 @@ test "a spin stops when wringing leaves no speed safe" {
   washer.run_until(:spin)
   expect washer.finish().cycle.outcome is :faulted(:unbalanced)
 }
+
+// ## Suds
+
+test "too much detergent adds rinses, which take time and water" {
+  // Half the soap stays for the first rinse, and a third of that for each one after. So the second
+  // rinse has 6.9 ppm for each milliliter, and the third 2.3.
+  (detergent_ml, rinses) = each((0, 0), (71, 0), (73, 1), (215, 1), (218, 2), (500, 2))
+  receipt = receipt_for(:cotton, [average_load], detergent_ml)
+  expect receipt.cycle.outcome is :finished and receipt.cycle.extra_rinses == rinses
+  expect receipt.delay(:extra_rinse) == rinses * (54 + 80 + 180)
+  expect receipt.used.water_ml == 48_000 + rinses * 16_000
+}
+
+test "suds that outlast two extra rinses are a fault, and a rinse program then clears them" {
+  var washer = started(:cotton, [(70, 100, 400)], detergent_ml: 500)
+  receipt = washer.finish()
+  expect receipt.cycle.outcome is :faulted(:too_sudsy) and receipt.cycle.extra_rinses == 2
+
+  _ = washer.start(Order { roommate: "ann", program: :rinse, detergent_ml: 0 })
+  expect washer.finish().cycle.outcome is :finished
+  expect washer.hardware.tub.suds_ppm() <= 500
+}
