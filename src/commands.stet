@@ -10,6 +10,7 @@ pub fn run(edit state: State, command: Command) -> Text {
     :close_door => state.washer.close_door()
     :load(garment) => state.washer.load(garment)
     :unload => state.washer.unload()
+    :set_condition(part, condition) => state.washer.set_condition(part, condition)
     :start(order) => return "OK {state.start(order)}"
     :advance(seconds) => {
       state.advance(seconds)

@@ -51,6 +51,8 @@ test "a malformed request is refused" {
     "ADVANCE 86401",
     "ADVANCE -1",
     "RECEIPT one",
+    "PART door dead",
+    "PART pump gone",
   ] {
     expect send(edit state, line) == "ERR bad_arguments"
   }
@@ -89,7 +91,8 @@ test "a new machine's status" {
   var state = State.new()
   expect send(edit state, "STATUS")
     == `OK {"now":0,"door":"open","rpm":0,"imbalance_grams":0,"level_ml":0,"celsius":15,`
-      + `"suds_ppm":0,"meters":{"water_ml":0,"energy_joules":0},"cycle":null}`
+      + `"suds_ppm":0,"parts":{"inlet":"ok","pump":"ok","heater":"ok"},`
+      + `"meters":{"water_ml":0,"energy_joules":0},"cycle":null}`
 }
 
 test "a cycle is reported as it runs, and then in a receipt" {
@@ -120,4 +123,12 @@ test "laundry is heavier when it comes out, and a fault is named in the receipt"
   expect send(edit state, "DRUM")
     == `OK {"garments":[{"name":"duvet","grams":9000,"absorbency":400,"wet_grams":39200,`
       + `"clings_at_degrees":null}]}`
+}
+
+test "a blocked pump keeps the door locked, until it's mended and the water is pumped out" {
+  var state = state_after(["PART pump dead", "CLOSE", "START ann quick 0", "ADVANCE 86400"])
+  expect ask(state, "STATUS").at("parts").at("pump").text() == "dead"
+  expect ask(state, "RECEIPT 1").at("fault").text() == "drain_failed"
+  expect send(edit state, "OPEN") == "ERR door_locked"
+  send_all(edit state, ["PART pump ok", "START bo spin 0", "ADVANCE 600", "OPEN"])
 }

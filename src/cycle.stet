@@ -4,7 +4,7 @@ import bytes { Bytes }
 import ./balance
 import ./hardware { Outputs, Sensors }
 import ./program { max_soaked_ml, Program, Recipe, sensing_level_ml, SoakedMl }
-import ./schedule { Schedule }
+import ./schedule { Reason, Schedule, Seconds }
 import ./speed { allowed_rpm, clinging_rpm, Rpm, tumbling_rpm }
 
 // The load is inferred by supposing that it holds twice its own weight in water.
@@ -14,11 +14,24 @@ const max_clean_suds_ppm = 500
 const max_extra_rinses = 2
 
 pub type Fault =
-  | overloaded  // The laundry soaked up more water than the machine can handle.
-  | unbalanced  // No spin was safe.
-  | too_sudsy   // The last extra rinse still had suds in it.
+  | overloaded   // The laundry soaked up more water than the machine can handle.
+  | unbalanced   // No spin was safe.
+  | too_sudsy    // The last extra rinse still had suds in it.
+  | fill_failed  // Each of these three made no progress, or ran out of time.
+  | heat_failed
+  | drain_failed
 
 pub type Outcome = finished | faulted(Fault)
+
+// A job that depends on a part, and so may be late or never get done.
+table Job  | delay: Reason | fault: Fault {
+  filling  | :slow_fill    | :fill_failed
+  heating  | :slow_heat    | :heat_failed
+  draining | :slow_drain   | :drain_failed
+}
+
+// How far the job was from done when its stage began, or was last extended.
+data Checkpoint { spent: Seconds = 0, gap: Int = 0 }
 
 pub type Cycle {
   pub readonly schedule: Schedule,
@@ -28,12 +41,15 @@ pub type Cycle {
   pub readonly retumbles: Int = 0,
   pub readonly extra_rinses: Int = 0,
   unseen_at_start_ml: Int,
+  checkpoint: Checkpoint = Checkpoint {},
 }
 
 pub Cycle is Bytes
 
 pub fn Cycle.new(program: Program, sensors: Sensors) -> Cycle {
-  Cycle { schedule: Schedule.new(program), unseen_at_start_ml: unseen_ml(sensors) }
+  var cycle = Cycle { schedule: Schedule.new(program), unseen_at_start_ml: unseen_ml(sensors) }
+  cycle.take_checkpoint(sensors)
+  cycle
 }
 
 // The water that has been metered, but doesn't show in the level.
@@ -63,16 +79,59 @@ pub fn Cycle.review(edit self, sensors: Sensors) {
     @stop_early(:faulted(:overloaded))
   } else if @schedule.stage is :spin {
     @follow_imbalance(sensors)
+  } else if @shortfall(sensors) is some((job, gap)) {
+    @follow_job(job, gap, sensors)
   } else if @schedule.left == 0 {
     @complete_stage(sensors)
   }
 
-  @move_on_if_due()
+  @move_on_if_due(sensors)
 }
 
-fn Cycle.move_on_if_due(edit self) {
-  if @schedule.left == 0 and not @schedule.upcoming.is_empty() { @schedule.begin_next_stage() }
+fn Cycle.move_on_if_due(edit self, sensors: Sensors) {
+  if @schedule.left > 0 or @schedule.upcoming.is_empty() { return }
+  @schedule.begin_next_stage()
+  @take_checkpoint(sensors)
 }
+
+// ## Filling, heating and draining
+
+// The job that this stage has to get done, if it has one, and how far it is from that.
+fn Cycle.shortfall(self, sensors: Sensors) -> (Job, Int)? {
+  recipe = @schedule.recipe
+  match @schedule.stage {
+    // There's no telling how much more the laundry will take, so suppose the most.
+    :sense if sensors.level_ml < sensing_level_ml =>
+      (:filling, sensing_level_ml - sensors.level_ml + max_soaked_ml - @soaked_ml(sensors))
+    :sense => (:filling, 0)
+    :fill => (:filling, recipe.wash_level_ml() - sensors.level_ml)
+    :refill => (:filling, recipe.rinse_level_ml() - sensors.level_ml)
+    :heat => (:heating, recipe.millicelsius() - sensors.millicelsius)
+    :drain | :stop => (:draining, sensors.level_ml)
+    :wash | :rinse | :balance | :retumble | :spin => none
+  }
+}
+
+fn Cycle.take_checkpoint(edit self, sensors: Sensors) {
+  @checkpoint = Checkpoint { spent: @schedule.spent, gap: @shortfall(sensors)?.1 else 0 }
+}
+
+fn Cycle.follow_job(edit self, job: Job, gap: Int, sensors: Sensors) {
+  // A stage that was extended ends as soon as its job is done, and gives back the rest.
+  is_overtime = @checkpoint.spent > 0
+  if gap <= 0 and is_overtime { @schedule.end_stage(job.delay) }
+  if @schedule.left > 0 { return }
+  if gap <= 0 { return @complete_stage(sensors) }
+
+  // Rather than show a time that stands still, work out a new one from the pace so far.
+  progress = @checkpoint.gap - gap
+  if progress <= 0 or @schedule.slack() == 0 { return @stop_early(:faulted(job.fault)) }
+  needed = (gap * (@schedule.spent - @checkpoint.spent)).ceil_div(progress)
+  @schedule.extend_stage(job.delay, min(needed, @schedule.slack()))
+  @take_checkpoint(sensors)
+}
+
+// ## Decisions
 
 fn Cycle.complete_stage(edit self, sensors: Sensors) {
   match @schedule.stage {
@@ -124,10 +183,14 @@ fn Cycle.follow_imbalance(edit self, sensors: Sensors) {
   }
 }
 
-// Skips to the last stage, which leaves the machine as safe to open as it can.
+// Skips to the last stage, which leaves the machine as safe to open as it can. If that stage
+// fails too, its fault is the one that's reported, since it explains why the door is still locked.
 fn Cycle.stop_early(edit self, outcome: Outcome) {
-  @schedule.end_stage(:stopped_early)
-  @schedule.drop_upcoming(:stopped_early)
-  @schedule.insert(:stopped_early, [:stop])
+  if @outcome is :finished and @schedule.stage is not :stop {
+    @schedule.end_stage(:stopped_early)
+    @schedule.drop_upcoming(:stopped_early)
+    @schedule.insert(:stopped_early, [:stop])
+  }
+
   @outcome = outcome
 }

@@ -24,6 +24,20 @@ const coasting_rpm_per_second = 10
 
 pub type Door = open | closed | locked
 
+// A caller can damage these parts, to see how their app copes.
+pub type Part = inlet | pump | heater
+
+pub table Condition | percent: Amount {
+  ok                | 100
+  weak              | 50
+  dead              | 0
+}
+
+pub data Parts { inlet: Condition = :ok, pump: Condition = :ok, heater: Condition = :ok }
+
+// What a part that's rated at `full` delivers.
+fn Condition.scale(self, full: Amount) -> Amount { full * @percent / 100 }
+
 pub data Outputs { rpm: Rpm = 0, inlet: Bool = false, pump: Bool = false, heater: Bool = false }
 
 // There's no scale here, so a controller can't know what the laundry weighs.
@@ -43,6 +57,7 @@ pub type Hardware {
   pub readonly laundry: Laundry = Laundry.empty(),
   pub readonly tub: Tub = Tub.empty(),
   pub readonly metered_joules: Amount = 0,
+  pub readonly parts: Parts = Parts {},
   times_clung: Int = 0,  // This seeds each arrangement of the laundry, so that a run repeats.
 }
   // **The door** is locked whenever the drum is turning or the water is above the sill.
@@ -117,6 +132,14 @@ pub fn Hardware.add_detergent(edit self, ml: Amount) { @tub.add_detergent(ml) }
 
 pub fn Hardware.set_power(edit self, is_on: Bool) { @has_power = is_on }
 
+pub fn Hardware.set_condition(edit self, part: Part, condition: Condition) {
+  match part {
+    :inlet => @parts.inlet = condition
+    :pump => @parts.pump = condition
+    :heater => @parts.heater = condition
+  }
+}
+
 // Lets one second pass. The outputs only take effect with the power on and the door locked.
 pub fn Hardware.run_second(edit self, requested: Outputs) {
   // The measurement that limits the speed is of the laundry as it is now, and is never stale.
@@ -131,8 +154,8 @@ pub fn Hardware.run_second(edit self, requested: Outputs) {
     @times_clung += 1
   }
 
-  @metered_joules += watts(outputs, rpm)
-  move_water(edit @tub, outputs, rpm, @laundry.capacity_ml())
+  @metered_joules += watts(outputs, @parts, rpm)
+  move_water(edit @tub, outputs, @parts, rpm, @laundry.capacity_ml())
 
   // Wringing can make an even load uneven, so the imbalance is measured every second. A spring
   // brake, which needs no power, then holds the drum to the limit.
@@ -145,18 +168,19 @@ fn next_rpm(rpm: Rpm, target: Rpm, has_power: Bool) -> Rpm {
   max(target, rpm - if has_power { motor_rpm_per_second } else { coasting_rpm_per_second })
 }
 
-fn watts(outputs: Outputs, rpm: Rpm) -> Amount {
+// A blocked pump draws as much as one that works, but a failing heater only draws what it delivers.
+fn watts(outputs: Outputs, parts: Parts, rpm: Rpm) -> Amount {
   var total = 0
   if outputs.rpm > 0 { total += 60 + rpm / 4 }
   if outputs.inlet { total += valve_watts }
   if outputs.pump { total += pump_watts }
-  if outputs.heater { total += heater_watts }
+  if outputs.heater { total += parts.heater.scale(heater_watts) }
   total
 }
 
-fn move_water(edit tub: Tub, outputs: Outputs, rpm: Rpm, capacity_ml: Amount) {
-  if outputs.inlet { tub.fill(inlet_ml_per_second) }
-  if outputs.heater { tub.heat(heater_watts) }
+fn move_water(edit tub: Tub, outputs: Outputs, parts: Parts, rpm: Rpm, capacity_ml: Amount) {
+  if outputs.inlet { tub.fill(parts.inlet.scale(inlet_ml_per_second)) }
+  if outputs.heater { tub.heat(parts.heater.scale(heater_watts)) }
   if outputs.rpm == tumbling_rpm and rpm < clinging_rpm {
     tub.soak(soak_ml_per_second, capacity_ml)
   }
@@ -165,7 +189,7 @@ fn move_water(edit tub: Tub, outputs: Outputs, rpm: Rpm, capacity_ml: Amount) {
     tub.wring(wring_ml_per_second, capacity_ml * kept_percent(rpm) / 100)
   }
 
-  if outputs.pump { tub.pump(pump_ml_per_second) }
+  if outputs.pump { tub.pump(parts.pump.scale(pump_ml_per_second)) }
 }
 
 // How much of its capacity the laundry keeps: about half at 600 rpm, and a quarter at 1,400.

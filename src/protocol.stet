@@ -1,4 +1,5 @@
 // Parses a line into a request. README.md lists the commands.
+import ./hardware { Condition, Part }
 import ./laundry { Absorbency, Garment, Grams }
 import ./name { Name }
 import ./program { Program }
@@ -19,6 +20,7 @@ pub type Command =
   | unload
   | start(Order)
   | advance(AdvanceSeconds)
+  | set_condition(Part, Condition)
 
 pub fn parse(line: [u8]) -> Request {
   text = line.utf8() else fail Refusal.unknown_command
@@ -33,6 +35,12 @@ pub fn parse(line: [u8]) -> Request {
     ["START", name, program, detergent] => :command(:start(parse_order(name, program, detergent)))
     ["ADVANCE", seconds] =>
       :command(:advance(AdvanceSeconds.of(parse_number(seconds)) else fail Refusal.bad_arguments))
+    ["PART", part, condition] => :command(
+      :set_condition(
+        Part.from_name(part) else fail Refusal.bad_arguments,
+        Condition.from_name(condition) else fail Refusal.bad_arguments,
+      )
+    )
     [word, ..] if is_command(word) => fail Refusal.bad_arguments
     else => fail Refusal.unknown_command
   }
@@ -40,6 +48,7 @@ pub fn parse(line: [u8]) -> Request {
 
 fn is_command(word: Str) -> Bool {
   word is "STATUS" | "DRUM" | "RECEIPT" | "OPEN" | "CLOSE" | "LOAD" | "UNLOAD" | "START" | "ADVANCE"
+    | "PART"
 }
 
 fn parse_garment(name: Str, grams: Str, absorbency: Str) -> Garment {

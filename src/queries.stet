@@ -1,11 +1,11 @@
 // The requests that only read, and the JSON that they reply with.
 import json { Json }
 import ./cycle { Outcome }
-import ./hardware { Hardware }
+import ./hardware { Hardware, Parts }
 import ./laundry { degrees_per_sector }
 import ./protocol { Query }
 import ./refusal { Refusal }
-import ./schedule { Reason, Schedule }
+import ./schedule { Schedule }
 import ./state { State }
 import ./washer { Run, Usage, Washer }
 
@@ -33,6 +33,7 @@ data StatusReply {
   level_ml: Int,
   celsius: Int,
   suds_ppm: Int,
+  parts: Parts,
   meters: Usage,
   cycle: CycleReply?,
 }
@@ -49,6 +50,7 @@ fn describe_washer(washer: Washer) -> StatusReply {
     level_ml: sensors.level_ml,
     celsius: sensors.millicelsius / 1_000,
     suds_ppm: sensors.suds_ppm,
+    parts: washer.hardware.parts,
     meters: washer.meters(),
     cycle: washer.run.map(describe_run),
   }

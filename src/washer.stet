@@ -1,7 +1,7 @@
 // The whole machine: its body, the cycle that's running in it, and the simulated clock.
 import bytes { Bytes }
 import ./cycle { Cycle }
-import ./hardware { Hardware, Outputs }
+import ./hardware { Condition, Hardware, Outputs, Part }
 import ./laundry { Garment }
 import ./name { Name }
 import ./program { Program }
@@ -50,6 +50,10 @@ pub fn Washer.close_door(edit self) { @hardware.close_door() }
 pub fn Washer.load(edit self, take garment: Garment) { @hardware.load(garment) }
 
 pub fn Washer.unload(edit self) { @hardware.unload() }
+
+pub fn Washer.set_condition(edit self, part: Part, condition: Condition) {
+  @hardware.set_condition(part, condition)
+}
 
 // Returns the new run's id.
 pub fn Washer.start(edit self, take order: Order) -> Int {

@@ -170,3 +170,69 @@ test "suds that outlast two extra rinses are a fault, and a rinse program then c
   expect washer.finish().cycle.outcome is :finished
   expect washer.hardware.tub.suds_ppm() <= 500
 }
+
+// ## Damaged parts
+
+test "a weak part makes the cycle late, and the delay names it" {
+  (part, reason) = each((Part.inlet, Reason.slow_fill), (:heater, :slow_heat), (:pump, :slow_drain))
+  var washer = started(:cotton, [average_load])
+  washer.set_condition(part, :weak)
+  receipt = washer.finish()
+  expect receipt.cycle.outcome is :finished
+  expect receipt.reasons() == [reason] and receipt.delay(reason) > 0
+}
+
+test "when heating runs late, the new finish time is right to within two seconds" {
+  var washer = started(:cotton, [average_load])
+  washer.set_condition(:heater, :weak)
+  washer.run_until(:heat)
+  washer.run_for(washer.cycle().schedule.left)
+  expect washer.cycle().schedule.stage is :heat
+  promised = washer.now + washer.cycle().schedule.remaining()
+  _ = washer.finish()
+  expect (washer.now - promised).abs() <= 2
+}
+
+test "a part that's mended in time gives back some of its delay" {
+  var washer = started(:cotton, [average_load])
+  washer.set_condition(:heater, :weak)
+  washer.run_until(:heat)
+  washer.run_for(washer.cycle().schedule.left)
+  expected = washer.cycle().schedule.delays.get(:slow_heat) else panic("the heating is late")
+  washer.set_condition(:heater, :ok)
+  expect (washer.finish().delay(:slow_heat) - expected / 2).abs() <= 1
+}
+
+test "a weak inlet doesn't make a load seem lighter" {
+  var washer = started(:quick, [(70, 100, 400)])
+  washer.set_condition(:inlet, :weak)
+  expect washer.finish().cycle.load_grams == 14_000
+}
+
+test "a dead part stops the cycle with its fault, and only a dead pump leaves the door locked" {
+  (part, fault) =
+    each((Part.inlet, cycle.Fault.fill_failed), (:heater, :heat_failed), (:pump, :drain_failed))
+  var washer = started(:cotton, [average_load])
+  washer.run_for(each(0, 100, 190))
+  washer.set_condition(part, :dead)
+  expect washer.finish().cycle.outcome == :faulted(fault)
+  expect (washer.hardware.door is :locked) == (part is :pump)
+}
+
+test "a part that's too slow stops the cycle when its stage's time is up" {
+  var washer = started(:hot, [(70, 100, 400)])
+  washer.set_condition(:heater, :weak)
+  washer.run_until(:heat)
+  washer.run_for(7_199)
+  expect washer.cycle().schedule.stage is :heat
+  washer.run_for(1)
+  expect washer.cycle().outcome is :faulted(:heat_failed)
+}
+
+test "a pump that dies during the spin isn't reported as a finished wash" {
+  var washer = started(:cotton, [average_load])
+  washer.run_until(:spin)
+  washer.set_condition(:pump, :dead)
+  expect washer.finish().cycle.outcome is :faulted(:drain_failed)
+  expect washer.hardware.door is :locked
+}
