@@ -11,6 +11,8 @@ pub fn run(edit state: State, command: Command) -> Text {
     :load(garment) => state.washer.load(garment)
     :unload => state.washer.unload()
     :set_condition(part, condition) => state.washer.set_condition(part, condition)
+    :set_power(is_on) => state.washer.set_power(is_on)
+    :cancel => state.washer.cancel()
     :start(order) => return "OK {state.start(order)}"
     :advance(seconds) => {
       state.advance(seconds)

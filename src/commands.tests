@@ -51,6 +51,7 @@ test "a malformed request is refused" {
     "ADVANCE 86401",
     "ADVANCE -1",
     "RECEIPT one",
+    "POWER half",
     "PART door dead",
     "PART pump gone",
   ] {
@@ -90,8 +91,8 @@ test "a cycle needs a shut door, and then keeps it shut and keeps others waiting
 test "a new machine's status" {
   var state = State.new()
   expect send(edit state, "STATUS")
-    == `OK {"now":0,"door":"open","rpm":0,"imbalance_grams":0,"level_ml":0,"celsius":15,`
-      + `"suds_ppm":0,"parts":{"inlet":"ok","pump":"ok","heater":"ok"},`
+    == `OK {"now":0,"has_power":true,"door":"open","rpm":0,"imbalance_grams":0,"level_ml":0,`
+      + `"celsius":15,"suds_ppm":0,"parts":{"inlet":"ok","pump":"ok","heater":"ok"},`
       + `"meters":{"water_ml":0,"energy_joules":0},"cycle":null}`
 }
 
@@ -131,4 +132,17 @@ test "a blocked pump keeps the door locked, until it's mended and the water is p
   expect ask(state, "RECEIPT 1").at("fault").text() == "drain_failed"
   expect send(edit state, "OPEN") == "ERR door_locked"
   send_all(edit state, ["PART pump ok", "START bo spin 0", "ADVANCE 600", "OPEN"])
+}
+
+test "the buttons do nothing without power, but an unlocked door still opens" {
+  var state = state_after(["CLOSE", "POWER off"])
+  expect send(edit state, "START ann quick 0") == "ERR no_power"
+  send_all(edit state, ["OPEN", "CLOSE", "POWER on"])
+  expect send(edit state, "CANCEL") == "ERR not_running"
+  send_all(edit state, ["START ann spin 0", "POWER off", "ADVANCE 60"])
+  expect send(edit state, "CANCEL") == "ERR no_power"
+
+  send_all(edit state, ["POWER on", "CANCEL", "ADVANCE 100"])
+  expect ask(state, "RECEIPT 1").at("state").text() == "canceled"
+  expect send(edit state, "RECEIPT 1").contains(`"delays":{"power_cut":60,"stopped_early":-384}`)
 }

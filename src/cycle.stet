@@ -12,16 +12,18 @@ const typical_absorbency = 200
 
 const max_clean_suds_ppm = 500
 const max_extra_rinses = 2
+const max_restarts = 3
 
 pub type Fault =
-  | overloaded   // The laundry soaked up more water than the machine can handle.
-  | unbalanced   // No spin was safe.
-  | too_sudsy    // The last extra rinse still had suds in it.
-  | fill_failed  // Each of these three made no progress, or ran out of time.
+  | overloaded      // The laundry soaked up more water than the machine can handle.
+  | unbalanced      // No spin was safe.
+  | too_sudsy       // The last extra rinse still had suds in it.
+  | power_unsteady  // Power cuts kept interrupting the spin.
+  | fill_failed     // Each of these three made no progress, or ran out of time.
   | heat_failed
   | drain_failed
 
-pub type Outcome = finished | faulted(Fault)
+pub type Outcome = finished | canceled | faulted(Fault)
 
 // A job that depends on a part, and so may be late or never get done.
 table Job  | delay: Reason | fault: Fault {
@@ -40,6 +42,7 @@ pub type Cycle {
   pub readonly spin_rpm: Rpm? = none,         // It's none until a speed is chosen.
   pub readonly retumbles: Int = 0,
   pub readonly extra_rinses: Int = 0,
+  restarts: Int = 0,
   unseen_at_start_ml: Int,
   checkpoint: Checkpoint = Checkpoint {},
 }
@@ -93,6 +96,35 @@ fn Cycle.move_on_if_due(edit self, sensors: Sensors) {
   @schedule.begin_next_stage()
   @take_checkpoint(sensors)
 }
+
+// ## Interruptions
+
+// In the last stage it's too late to cancel, since there's nothing left to skip.
+pub fn Cycle.cancel(edit self, sensors: Sensors) {
+  if @schedule.stage is :stop { return }
+  @stop_early(:canceled)
+  @move_on_if_due(sensors)
+}
+
+// Most stages just wait for the power. But a coasting drum drops its laundry, so a spin has to
+// start over from a new measurement.
+pub fn Cycle.lose_power(edit self, sensors: Sensors) {
+  if @schedule.stage is not :balance | :spin { return }
+  if @restarts >= max_restarts {
+    @stop_early(:faulted(:power_unsteady))
+  } else {
+    @restarts += 1
+    @schedule.end_stage(:power_cut)
+    @schedule.insert(
+      :power_cut,
+      if @schedule.stage is :spin { [:balance, :spin] } else { [:balance] },
+    )
+  }
+
+  @move_on_if_due(sensors)
+}
+
+pub fn Cycle.wait_for_power(edit self) { @schedule.lose_second(:power_cut) }
 
 // ## Filling, heating and draining
 

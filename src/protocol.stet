@@ -19,6 +19,8 @@ pub type Command =
   | load(Garment)
   | unload
   | start(Order)
+  | cancel
+  | set_power(is_on: Bool)
   | advance(AdvanceSeconds)
   | set_condition(Part, Condition)
 
@@ -35,6 +37,9 @@ pub fn parse(line: [u8]) -> Request {
     ["START", name, program, detergent] => :command(:start(parse_order(name, program, detergent)))
     ["ADVANCE", seconds] =>
       :command(:advance(AdvanceSeconds.of(parse_number(seconds)) else fail Refusal.bad_arguments))
+    ["CANCEL"] => :command(:cancel)
+    ["POWER", "on"] => :command(:set_power(true))
+    ["POWER", "off"] => :command(:set_power(false))
     ["PART", part, condition] => :command(
       :set_condition(
         Part.from_name(part) else fail Refusal.bad_arguments,
@@ -48,7 +53,7 @@ pub fn parse(line: [u8]) -> Request {
 
 fn is_command(word: Str) -> Bool {
   word is "STATUS" | "DRUM" | "RECEIPT" | "OPEN" | "CLOSE" | "LOAD" | "UNLOAD" | "START" | "ADVANCE"
-    | "PART"
+    | "CANCEL" | "POWER" | "PART"
 }
 
 fn parse_garment(name: Str, grams: Str, absorbency: Str) -> Garment {

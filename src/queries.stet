@@ -27,6 +27,7 @@ pub fn run(state: State, query: Query) -> Text {
 
 data StatusReply {
   now: Int,
+  has_power: Bool,
   door: Text,
   rpm: Int,
   imbalance_grams: Int,
@@ -44,6 +45,7 @@ fn describe_washer(washer: Washer) -> StatusReply {
   sensors = washer.hardware.sensors()
   StatusReply {
     now: washer.now,
+    has_power: washer.hardware.has_power,
     door: washer.hardware.door.name,
     rpm: washer.hardware.rpm,
     imbalance_grams: sensors.imbalance_grams,
@@ -105,6 +107,7 @@ fn describe_run(turn: Run) -> CycleReply {
 fn outcome_name(outcome: Outcome) -> Text {
   match outcome {
     :finished => "finished"
+    :canceled => "canceled"
     :faulted(_) => "faulted"
   }
 }

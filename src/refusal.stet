@@ -8,5 +8,6 @@ pub type Refusal =
   | door_locked
   | no_power
   | busy  // A cycle is running.
+  | not_running
   | no_such_receipt
   | records_full  // There's no room to record another cycle.

@@ -66,6 +66,20 @@ pub fn Washer.start(edit self, take order: Order) -> Int {
   @runs_started
 }
 
+pub fn Washer.cancel(edit self) {
+  if not @hardware.has_power { fail Refusal.no_power }
+  edit run = @run else fail Refusal.not_running
+  run.cycle.cancel(@hardware.sensors())
+}
+
+pub fn Washer.set_power(edit self, is_on: Bool) {
+  is_cut = @hardware.has_power and not is_on
+  @hardware.set_power(is_on)
+  if edit @run is some(run) {
+    if is_cut { run.cycle.lose_power(@hardware.sensors()) }
+  }
+}
+
 // Lets one second pass, and returns the run if that ended it.
 pub fn Washer.tick(edit self) -> Run? {
   @now += 1
@@ -84,5 +98,5 @@ fn run_second(edit hardware: Hardware, edit run: Run) {
   before = read_meters(hardware)
   hardware.run_second(run.cycle.outputs(hardware.sensors()))
   run.used = run.used.plus(read_meters(hardware).minus(before))
-  run.cycle.review(hardware.sensors())
+  if hardware.has_power { run.cycle.review(hardware.sensors()) } else { run.cycle.wait_for_power() }
 }

@@ -236,3 +236,72 @@ test "a pump that dies during the spin isn't reported as a finished wash" {
   expect washer.finish().cycle.outcome is :faulted(:drain_failed)
   expect washer.hardware.door is :locked
 }
+
+// ## Interruptions
+
+test "a canceled cycle stops the drum and drains before it unlocks" {
+  var washer = started(:cotton, [average_load])
+  washer.run_until(each(Stage.sense, :wash, :rinse, :spin))
+  washer.run_for(100)
+  washer.cancel()
+  washer.run_for(99)
+  expect washer.hardware.door is :locked
+  expect washer.tick() is some(receipt) and receipt.cycle.outcome is :canceled
+  expect washer.hardware.door is :closed
+}
+
+test "a cancel in the last stage changes nothing" {
+  var washer = started(:quick, [average_load])
+  washer.run_until(:stop)
+  before = copy washer
+  washer.cancel()
+  expect washer == before
+}
+
+test "a power cut in the wash keeps the door locked, uses nothing, and delays by just its length" {
+  var washer = started(:cotton, [average_load])
+  washer.run_until(:heat)
+  washer.run_for(100)
+  washer.set_power(false)
+  washer.run_for(5_000)
+  expect washer.hardware.rpm == 0 and washer.hardware.door is :locked
+
+  washer.set_power(true)
+  receipt = washer.finish()
+  expect receipt.cycle.outcome is :finished
+  expect receipt.reasons() == [:power_cut] and receipt.delay(:power_cut) == 5_000
+
+  // Bringing the drum back up to speed takes a few joules less than keeping it there.
+  unbroken = receipt_for(:cotton, [average_load]).used
+  expect receipt.used == Usage { ..unbroken, energy_joules: unbroken.energy_joules - 9 }
+}
+
+test "a power cut in the spin lets the drum coast, and the spin then starts over" {
+  seconds = each(0, 10, 600)
+  var washer = started(:cotton, [average_load])
+  washer.run_until(:spin)
+  washer.run_for(200)
+  washer.set_power(false)
+  washer.set_power(false)
+  washer.run_for(seconds)
+  expect washer.hardware.rpm == max(1_400 - 10 * seconds, 0) and washer.hardware.door is :locked
+
+  washer.set_power(true)
+  expect washer.cycle().schedule.stage is :balance
+  receipt = washer.finish()
+  expect receipt.cycle.outcome is :finished and receipt.delay(:power_cut) == seconds + 200 + 30
+}
+
+test "the fourth power cut in a spin stops the cycle" {
+  var washer = started(:spin, [average_load])
+  for _ in 0..4 {
+    expect washer.cycle().outcome is :finished
+    washer.run_until(:spin)
+    washer.run_for(100)
+    washer.set_power(false)
+    washer.set_power(true)
+  }
+
+  expect washer.finish().cycle.outcome is :faulted(:power_unsteady)
+  expect washer.hardware.door is :closed
+}
