@@ -146,3 +146,34 @@ test "the buttons do nothing without power, but an unlocked door still opens" {
   expect ask(state, "RECEIPT 1").at("state").text() == "canceled"
   expect send(edit state, "RECEIPT 1").contains(`"delays":{"power_cut":60,"stopped_early":-384}`)
 }
+
+test "each roommate's total is the sum of their receipts, whether or not the cycles finished" {
+  var state = state_after(["LOAD shirt 200 150", "CLOSE", "START bo quick 20", "ADVANCE 9000"])
+  send_all(edit state, ["START ann hot 20", "ADVANCE 500", "CANCEL", "ADVANCE 9000"])
+  send_all(edit state, ["PART heater dead", "START bo quick 20", "ADVANCE 9000"])
+  send_all(edit state, ["START cy rinse 0", "ADVANCE 10"])
+  expect send(edit state, "START dee rinse 0") == "ERR busy"
+
+  totals = ask(state, "TOTALS")
+  roommates = totals.at("roommates")
+  expect ["ann", "bo", "cy"].map(name => roommates.at(name).at("cycles").int()) == [1, 2, 0]
+  expect not send(edit state, "TOTALS").contains("dee")
+
+  unit = each("water_ml", "energy_joules")
+  used = [1, 2, 3].map(id => ask(state, "RECEIPT {id}").at("used").at(unit).int())
+  running = totals.at("running").at(unit).int()
+  expect used.all(amount => amount > 0) and running > 0
+  expect roommates.at("ann").at("used").at(unit).int() == used[1]
+  expect roommates.at("bo").at("used").at(unit).int() == used[0] + used[2]
+  expect totals.at("meters").at(unit).int() == used.sum() + running
+}
+
+test "a house has room for 1,000 roommates" {
+  var state = state_after(["CLOSE"])
+  for number in 0..1_000 {
+    send_all(edit state, ["START r{number} spin 0", "CANCEL", "ADVANCE 100"])
+  }
+
+  expect send(edit state, "START ann spin 0") == "ERR records_full"
+  expect send(edit state, "START r7 spin 0") == "OK 1001"
+}

@@ -68,3 +68,38 @@ test "when one roommate opens the door as another starts, just one of them succe
     })
   })
 }
+
+// This runs many times, each with a different fault inside `simulate`: a crash, a power loss, a
+// full disk or a failed sync, at each write and sync in turn.
+test "whatever fails as a cycle ends, it's charged once, and a confirmed advance is kept" {
+  with_server(() => {
+    for request in ["CLOSE", "START ann rinse 0", "ADVANCE 200"] {
+      expect send("ann", request).starts_with("OK")
+    }
+
+    reply = simulate(() => send("ann", "ADVANCE 1000"))
+    if send("bo", "STATUS").starts_with(`OK {"now":200,`) {
+      expect reply != "OK 1200" and send("bo", "OPEN") == "ERR door_locked"
+      expect send("bo", "ADVANCE 1000") == "OK 1200"
+    } else {
+      expect reply != "ERR not_saved"
+    }
+
+    expect send("bo", "STATUS").starts_with(`OK {"now":1200,`)
+    expect send("bo", "TOTALS").contains(`"ann":{"cycles":1,"used":{"water_ml":12000,`)
+  })
+}
+
+test "when several clients advance at once, each second passes once" {
+  with_server(() => {
+    simulate(only: [], () => {
+      for request in ["CLOSE", "START ann rinse 0"] {
+        expect send("ann", request).starts_with("OK")
+      }
+
+      replies = tasks.map_index(3, i => send("client-{i}", "ADVANCE 1000"))
+      expect replies.sorted() == ["OK 1000", "OK 2000", "OK 3000"]
+      expect send("ann", "TOTALS").contains(`"ann":{"cycles":1,"used":{"water_ml":12000,`)
+    })
+  })
+}

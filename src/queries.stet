@@ -14,6 +14,7 @@ pub fn run(state: State, query: Query) -> Text {
   body = match query {
     :status => json.encode(describe_washer(state.washer))
     :drum => json.encode(describe_drum(state.washer.hardware))
+    :totals => json.encode(describe_totals(state))
     :receipt(id) => {
       receipt = state.receipts.get(id) else fail Refusal.no_such_receipt
       json.encode(describe_run(receipt))
@@ -119,6 +120,26 @@ fn describe_delays(schedule: Schedule) -> Map<Text, Int> {
   }
 
   delays
+}
+
+// ## Who used what
+
+data TabReply { cycles: Int, used: Usage }
+
+// The meters equal the running cycle's use plus the roommates'.
+data TotalsReply { meters: Usage, running: Usage, roommates: Map<Text, TabReply> }
+
+TotalsReply is Json
+
+fn describe_totals(state: State) -> TotalsReply {
+  var roommates = Map<Text, TabReply>()
+  for row in state.tabs.all() {
+    tab = row.value()
+    roommates[row.key()] = TabReply { cycles: tab.cycles, used: tab.used }
+  }
+
+  running = state.washer.run?.used else Usage {}
+  TotalsReply { meters: state.washer.meters(), running, roommates }
 }
 
 // ## The laundry

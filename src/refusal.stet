@@ -10,4 +10,4 @@ pub type Refusal =
   | busy  // A cycle is running.
   | not_running
   | no_such_receipt
-  | records_full  // There's no room to record another cycle.
+  | records_full  // There's no room to record another cycle, or another roommate.

@@ -30,8 +30,12 @@ pub type Washer {
   pub readonly now: Seconds = 0,
   pub readonly hardware: Hardware = Hardware.new(),
   pub readonly run: Run? = none,
+  pub readonly charged: Usage = Usage {},  // The total of the receipts that `tick` has returned.
   runs_started: Int = 0,
 }
+  // **The meters** show exactly what's on the receipts, plus what the running cycle has used.
+  claim @hardware.tub.metered_ml - @charged.water_ml == (@run?.used.water_ml else 0)
+  claim @hardware.metered_joules - @charged.energy_joules == (@run?.used.energy_joules else 0)
 
 pub Washer is Bytes
 
@@ -82,6 +86,13 @@ pub fn Washer.set_power(edit self, is_on: Bool) {
 
 // Lets one second pass, and returns the run if that ended it.
 pub fn Washer.tick(edit self) -> Run? {
+  // Nothing is charged without a receipt, and the receipt goes to whoever started the cycle.
+  claim @charged
+    == if result is some(receipt) { old @charged.plus(receipt.used) } else { old @charged }
+  claim if result is some(receipt) {
+    @run is none and old @run is some(run) and receipt.id == run.id and receipt.order == run.order
+  }
+
   @now += 1
   if edit @run is some(run) {
     run_second(edit @hardware, edit run)
@@ -91,7 +102,9 @@ pub fn Washer.tick(edit self) -> Run? {
   }
 
   @hardware.unlock_door_if_safe()
-  @run.take()
+  receipt = try @run.take()
+  @charged = @charged.plus(receipt.used)
+  receipt
 }
 
 fn run_second(edit hardware: Hardware, edit run: Run) {

@@ -1,0 +1,44 @@
+// These tests break each rule in `State.rules` on purpose, which the commands never do.
+
+// Returns whether the rules allow this edit, when Bo has had a turn and Ann's is running.
+fn is_allowed(make_edit: fn(edit State)) -> Bool {
+  var before = State.new()
+  before.washer.close_door()
+  _ = before.start(Order { roommate: "bo", program: :rinse, detergent_ml: 0 })
+  before.advance(3_600)
+  _ = before.start(Order { roommate: "ann", program: :rinse, detergent_ml: 0 })
+
+  var after = copy before, tx = saved_state.fake_tx("", Moment.epoch())
+  make_edit(edit after)
+  saved_state.run_rules(before, after, edit tx)
+  tx.broken_rule is none
+}
+
+fn State.finish_unfiled(edit self) -> Run {
+  loop {
+    if @washer.tick() is some(receipt) { return receipt }
+  }
+}
+
+test "a cycle's receipt has to be filed, for the full amount" {
+  expect is_allowed(state => state.advance(3_600))
+  expect not is_allowed(state => { _ = state.finish_unfiled() })
+  expect not is_allowed(state => {
+    var receipt = state.finish_unfiled()
+    receipt.used.energy_joules -= 1
+    state.file(receipt)
+  })
+}
+
+test "a charge can't move from one tab to another" {
+  expect not is_allowed(state => {
+    _ = state.tabs.update("bo", tab => { tab.used.water_ml -= 1 })
+    _ = state.tabs.update("ann", tab => { tab.used.water_ml += 1 })
+  })
+}
+
+test "a receipt can't be changed" {
+  expect not is_allowed(state => {
+    _ = state.receipts.update(1, receipt => { receipt.started_at += 1 })
+  })
+}
