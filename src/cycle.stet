@@ -3,7 +3,7 @@
 import bytes { Bytes }
 import ./balance
 import ./hardware { Outputs, Sensors }
-import ./program { max_soaked_ml, Program, Recipe, sensing_level_ml, SoakedMl }
+import ./program { max_soaked_ml, Program, Recipe, sensing_level_ml, SoakedMl, Stage }
 import ./schedule { Reason, Schedule, Seconds }
 import ./speed { allowed_rpm, clinging_rpm, Rpm, tumbling_rpm }
 
@@ -13,6 +13,12 @@ const typical_absorbency = 200
 const max_clean_suds_ppm = 500
 const max_extra_rinses = 2
 const max_restarts = 3
+
+pub const max_cycle_seconds = 7 * 3_600
+
+pub type Retumbles = Int where 0 <= it <= balance.max_retumbles
+pub type ExtraRinses = Int where 0 <= it <= max_extra_rinses
+type Restarts = Int where 0 <= it <= max_restarts
 
 pub type Fault =
   | overloaded      // The laundry soaked up more water than the machine can handle.
@@ -40,12 +46,27 @@ pub type Cycle {
   pub readonly outcome: Outcome = :finished,  // How it will end, unless something more goes wrong.
   pub readonly load_grams: Int? = none,       // As inferred. It's none until it's sensed.
   pub readonly spin_rpm: Rpm? = none,         // It's none until a speed is chosen.
-  pub readonly retumbles: Int = 0,
-  pub readonly extra_rinses: Int = 0,
-  restarts: Int = 0,
+  pub readonly retumbles: Retumbles = 0,
+  pub readonly extra_rinses: ExtraRinses = 0,
+  pub readonly powered_seconds: Seconds = 0,
+  restarts: Restarts = 0,
   unseen_at_start_ml: Int,
   checkpoint: Checkpoint = Checkpoint {},
 }
+  // **It ends.** Even if every stage runs as long as it may, and every retry that's left is used,
+  // the cycle is over within the limit.
+  claim @powered_seconds
+      + (@schedule.stage.max_seconds - @schedule.spent)
+      + @schedule.upcoming.sum(stage => stage.max_seconds)
+      + (balance.max_retumbles - @retumbles) * (
+        Stage.retumble.max_seconds + Stage.balance.max_seconds
+      )
+      + (max_extra_rinses - @extra_rinses) * (
+        Stage.drain.max_seconds + Stage.refill.max_seconds + Stage.rinse.max_seconds
+      )
+      + (max_restarts - @restarts) * (Stage.balance.max_seconds + Stage.spin.max_seconds)
+      + (if @outcome is :finished { Stage.stop.max_seconds } else { 0 })
+    <= max_cycle_seconds
 
 pub Cycle is Bytes
 
@@ -78,6 +99,7 @@ pub fn Cycle.outputs(self, sensors: Sensors) -> Outputs {
 // Accounts for a second that has just been run. The cycle is over once no time remains.
 pub fn Cycle.review(edit self, sensors: Sensors) {
   @schedule.spend_second()
+  @powered_seconds += 1
   if @schedule.stage is :sense and @soaked_ml(sensors) > max_soaked_ml {
     @stop_early(:faulted(:overloaded))
   } else if @schedule.stage is :spin {
@@ -218,6 +240,8 @@ fn Cycle.follow_imbalance(edit self, sensors: Sensors) {
 // Skips to the last stage, which leaves the machine as safe to open as it can. If that stage
 // fails too, its fault is the one that's reported, since it explains why the door is still locked.
 fn Cycle.stop_early(edit self, outcome: Outcome) {
+  proved require outcome is not :finished
+
   if @outcome is :finished and @schedule.stage is not :stop {
     @schedule.end_stage(:stopped_early)
     @schedule.drop_upcoming(:stopped_early)

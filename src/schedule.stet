@@ -30,6 +30,7 @@ pub type Schedule {
   claim @elapsed + @left + @upcoming.sum(stage => @recipe.seconds(stage))
     == @quoted + @delays.values().sum()
   claim @left <= @stage.max_seconds - @spent
+  claim every method { @quoted == old @quoted }
 
 pub Schedule is Bytes
 

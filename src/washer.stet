@@ -1,6 +1,6 @@
 // The whole machine: its body, the cycle that's running in it, and the simulated clock.
 import bytes { Bytes }
-import ./cycle { Cycle }
+import ./cycle { Cycle, max_cycle_seconds }
 import ./hardware { Condition, Hardware, Outputs, Part }
 import ./laundry { Garment }
 import ./name { Name }
@@ -36,6 +36,14 @@ pub type Washer {
   // **The meters** show exactly what's on the receipts, plus what the running cycle has used.
   claim @hardware.tub.metered_ml - @charged.water_ml == (@run?.used.water_ml else 0)
   claim @hardware.metered_joules - @charged.energy_joules == (@run?.used.energy_joules else 0)
+  // **A running cycle** always has time left, and is short of the limit. Its clock is the washer's,
+  // and its door is locked.
+  claim if @run is some(run) {
+    run.cycle.schedule.left > 0
+      and run.cycle.powered_seconds < max_cycle_seconds
+      and run.started_at == @now - run.cycle.schedule.elapsed
+      and @hardware.door is :locked
+  }
 
 pub Washer is Bytes
 
@@ -91,6 +99,23 @@ pub fn Washer.tick(edit self) -> Run? {
     == if result is some(receipt) { old @charged.plus(receipt.used) } else { old @charged }
   claim if result is some(receipt) {
     @run is none and old @run is some(run) and receipt.id == run.id and receipt.order == run.order
+  }
+
+  // Every second with power counts toward the cycle's limit.
+  claim if old @run is some(before) {
+    (result else @run) is some(after)
+      and after.cycle.powered_seconds
+        == before.cycle.powered_seconds + if old @hardware.has_power { 1 } else { 0 }
+      and after.cycle.schedule.quoted == before.cycle.schedule.quoted
+  }
+
+  // A cycle ends with no time remaining, at the time that was quoted plus the listed delays.
+  claim if result is some(receipt) {
+    receipt.cycle.schedule.remaining() == 0
+      and @now
+        == receipt.started_at
+          + receipt.cycle.schedule.quoted
+          + receipt.cycle.schedule.delays.values().sum()
   }
 
   @now += 1
