@@ -305,3 +305,91 @@ test "the fourth power cut in a spin stops the cycle" {
   expect washer.finish().cycle.outcome is :faulted(:power_unsteady)
   expect washer.hardware.door is :closed
 }
+
+// ## Mischief
+
+type Wait = Int where 0 <= it <= 400
+
+type Action =
+  | reload(List<(Grams, Absorbency)>)
+  | start(Program, DetergentMl)
+  | wait(Wait)
+  | wait_for_stage(Stage)
+  | cancel
+  | cut_power(Wait)
+  | set_condition(Part, Condition)
+  | pull_door
+
+// Ticks once, and checks the rules against what a bystander could see and measure.
+fn Washer.tick_watched(edit self) {
+  before = @run
+  rpm_before = @hardware.rpm
+  receipt = @tick()
+  body = @hardware
+  if body.door is not :locked { expect body.rpm == 0 and body.tub.level_ml <= 4_000 }
+  expect body.rpm <= rpm_before + 20
+  if body.rpm > 100 {
+    expect body.laundry.items.all(item => item.sector is not none)
+    expect body.laundry.imbalance_grams(body.tub.soaked_ml) * body.rpm * body.rpm <= 1_200_000_000
+  }
+
+  earlier = before else return
+  later = receipt else @run else panic("a run doesn't vanish")
+  expect body.rpm <= later.order.program.rpm
+
+  // The countdown drops by one, apart from changes to the delays.
+  delay = Reason.all.sum(reason => later.delay(reason) - earlier.delay(reason))
+  expect later.cycle.schedule.remaining() == earlier.cycle.schedule.remaining() - 1 + delay
+  expect later.delay(:retumble) == later.cycle.retumbles * 75
+  expect Reason.all.all(reason => reason is :load_size | :stopped_early or later.delay(reason) >= 0)
+
+  if receipt is some(run) and run.cycle.outcome is not :faulted(:drain_failed) {
+    expect body.door is :closed and body.tub.level_ml == 0
+    if run.cycle.outcome is :finished { expect run.cycle.spin_rpm is some(rpm) and rpm >= 600 }
+  }
+}
+
+fn Washer.act(edit self, action: Action) {
+  match action {
+    :reload(garments) => {
+      @open_door()
+      @unload()
+      for (grams, absorbency) in garments { @load(Garment { name: "thing", grams, absorbency }) }
+    }
+    :start(program, detergent_ml) => {
+      @close_door()
+      _ = @start(Order { roommate: "ann", program, detergent_ml })
+    }
+    :wait(seconds) => for _ in 0..seconds { @tick_watched() }
+    :wait_for_stage(stage) => while @run is not none and @cycle().schedule.stage != stage {
+      @tick_watched()
+    }
+    :cancel => @cancel()
+    :cut_power(seconds) => {
+      @set_power(false)
+      for _ in 0..seconds { @tick_watched() }
+      @set_power(true)
+    }
+    :set_condition(part, condition) => @set_condition(part, condition)
+    :pull_door => @open_door()
+  }
+}
+
+test "whatever the roommates do, the machine stays safe, and they get their laundry back" (
+  program: Program,
+  actions: List<Action>,
+) {
+  set_time_limit(120s)
+  var washer = started(program, [(3, 400, 300), (1, 900, 20)], detergent_ml: 40)
+  for action in actions {
+    washer.act(action) catch _ {}
+  }
+
+  while washer.run is not none { washer.tick_watched() }
+
+  washer.set_condition(:pump, :ok)
+  washer.act(:start(:spin, 0))
+  while washer.run is not none { washer.tick_watched() }
+  washer.open_door()
+  expect washer.charged == washer.meters()
+}
