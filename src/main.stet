@@ -1,4 +1,4 @@
-// washer --listen HOST:PORT [--data DIR]
+// washer --listen HOST:PORT [--data DIR] [--speed N]
 //
 // A simulated washing machine with a line-based protocol. README.md lists the commands.
 import cli
@@ -7,15 +7,17 @@ import system
 import tasks
 import server/listener
 import server/saved_state
+import ./clock
 import ./state { database }
 import ./talk
 
 data Options is cli.Cli {
-  listen: net.Address,  // where clients connect
-  data: cli.File?,      // the folder that the washer is saved in (data by default)
+  listen: net.Address,     // where clients connect
+  data: cli.File?,         // the folder that the washer is saved in (data by default)
+  speed: clock.Speed = 1,  // simulated seconds for each real one, or 0 to wait for ADVANCE
 }
 
-fn serve(address: net.Address) {
+fn serve(address: net.Address, speed: clock.Speed) {
   has_listened = listener.serve(
     address.host,
     address.port,
@@ -23,6 +25,7 @@ fn serve(address: net.Address) {
     port => Console.line("listening on {address.line_with_port(port)}"),
     connection => talk.handle_connection(edit connection),
     talk.send_goodbye,
+    background: () => clock.run(speed),
   )
   if not has_listened { tasks.quit(1) }
 }
@@ -34,6 +37,6 @@ fn main() {
   options = cli.read<Options>("washer")
   data: Path = options.data?.path() else "data"
   with saved_state.Store = database.open_in(data, saved_state.Options {}) {
-    database.upkeep().run(() => serve(options.listen))
+    database.upkeep().run(() => serve(options.listen, options.speed))
   }
 }

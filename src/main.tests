@@ -1,12 +1,18 @@
 // These tests run the real main on a simulated network, disk and clock.
+import json
 import tasks
-import server/scenarios { power_loss, set_disk_fault, start, write_bytes }
+import server/scenarios {
+  checkpoint, power_loss, send_sigterm, set_disk_fault, start, wait, write_bytes,
+}
 
 with scenarios
 
-fn with_server(scenario: fn()) {
-  scenarios.run(main, settings: ["--listen", "127.0.0.1:8090"], scenario)
+fn with_server_at(speed: Int, scenario: fn()) {
+  scenarios.run(main, settings: ["--listen", "127.0.0.1:8090", "--speed", "{speed}"], scenario)
 }
+
+// This server's clock only moves for ADVANCE.
+fn with_server(scenario: fn()) { with_server_at(0, scenario) }
 
 // Sends a request on the named connection, which stays open. Returns the reply, which is empty if
 // there wasn't one.
@@ -101,5 +107,56 @@ test "when several clients advance at once, each second passes once" {
       expect replies.sorted() == ["OK 1000", "OK 2000", "OK 3000"]
       expect send("ann", "TOTALS").contains(`"ann":{"cycles":1,"used":{"water_ml":12000,`)
     })
+  })
+}
+
+// ## The running clock
+
+fn simulated_now(connection: Str) -> Int {
+  json.parse(send(connection, "STATUS").trim_prefix("OK ")).at("now").int()
+}
+
+test "a cycle runs by itself at the speed that was asked for, even on a slow disk" {
+  with_server_at(60, () => {
+    for request in ["CLOSE", "START ann spin 0"] { expect send("ann", request).starts_with("OK") }
+    set_disk_fault(:slow(100ms))
+    before = simulated_now("ann")
+    wait(20s)
+    expect simulated_now("ann") - before == 20 * 60
+    expect send("ann", "RECEIPT 1").contains(`"state":"finished"`)
+  })
+}
+
+test "the clock stands still while the disk is full, and then carries on" {
+  with_server_at(1, () => {
+    set_disk_fault(:full)
+    before = simulated_now("ann")
+    wait(30s)
+    expect simulated_now("ann") == before
+    set_disk_fault(:ok)
+    wait(5s)
+    expect simulated_now("ann") == before + 5
+  })
+}
+
+test "the door is still locked after the server loses power in a spin" {
+  with_server_at(1, () => {
+    for request in ["CLOSE", "START ann spin 0", "ADVANCE 200"] {
+      expect send("before", request).starts_with("OK")
+    }
+
+    power_loss()
+    start([])
+    expect send("after", "STATUS").contains(`"door":"locked","rpm":1400`)
+    expect send("after", "OPEN") == "ERR door_locked"
+  })
+}
+
+test "a shutdown doesn't wait for the clock, or for an idle client" {
+  with_server_at(1, () => {
+    expect send("ann", "CLOSE") == "OK"
+    since = checkpoint()
+    send_sigterm()
+    expect since.exit_codes() == [0] and checkpoint().at - since.at < 1_000
   })
 }

@@ -32,11 +32,35 @@ expect_reply() {
   [[ $reply == $2 ]] || { echo "$1 gave $reply"; exit 1; }
 }
 
-start_server
-expect_reply 'LOAD towel 600 300' OK
+# The largest load, on the longest program, with a crash in the middle of the wash.
+start_server --speed 0
+for _ in $(seq 100); do expect_reply 'LOAD a-name-that-takes-all-32-letters 120 250' OK; done
+expect_reply 'LOAD sock 1 0' 'ERR drum_full'
+expect_reply CLOSE OK
+expect_reply 'START ann hot 200' 'OK 1'
+expect_reply 'ADVANCE 5000' 'OK 5000'
 crash_server
-start_server
-expect_reply DRUM 'OK *"name":"towel"*'
+start_server --speed 0
+expect_reply OPEN 'ERR door_locked'
+expect_reply STATUS 'OK {"now":5000,*"celsius":60,*"stage":"wash"*'
+expect_reply 'ADVANCE 86400' 'OK 91400'
+expect_reply 'RECEIPT 1' 'OK *"state":"finished"*"extra_rinse":*"sensed_load_grams":15000,*'
+expect_reply DRUM 'OK {"garments":*}]}'
+
+code=0
+timeout 20 "$PROGRAM" --listen 127.0.0.1:0 || code=$?
+[ $code = 3 ] || { echo "a second server on the same data exited with $code"; exit 1; }
+
+# With the clock running, a cycle ends without being pushed.
+crash_server
+start_server --speed 3600
+expect_reply 'START bo spin 0' 'OK 2'
+for _ in $(seq 200); do
+  ask 'RECEIPT 2'
+  [[ $reply == OK* ]] && break
+  sleep 0.1
+done
+expect_reply TOTALS 'OK *"ann":{"cycles":1,*"bo":{"cycles":1,*'
 
 kill "$pid"
 wait "$pid" || { echo "the server didn't exit cleanly on SIGTERM"; exit 1; }
