@@ -20,3 +20,21 @@ SPEC.md is a brief, so these were decided here. Each is the owner's to change.
    delays that are listed, and the cycle ends exactly when the time remaining reaches zero.
 5. Every milliliter and joule on the meters is charged once, to the roommate whose cycle used it.
 6. What the server has confirmed is never lost, even if the server crashes.
+
+## Other rules
+- The same commands give the same results on a new data folder at `--speed 0`, down to where each
+  garment clings.
+- The latch needs power. A locked door stays locked through a power cut even once it's safe, and an
+  unlocked one still opens. Queries still answer, since they look at the simulation from outside.
+- During a power cut, the time remaining is what it would be if the power came back now.
+- A power cut in the balance or the spin starts that over from a new balance. Any other stage waits.
+- A cancel in the last stage is accepted, and changes nothing.
+- A fault is named in `STATUS` as soon as it's found, but the cycle is `running` until its last stage
+  ends. If that stage can't drain, `drain_failed` replaces the earlier fault or cancel.
+- The imbalance can grow as the laundry dries. The spin then slows at once and for good, with no
+  extra time, or stops as `unbalanced`. `spin_rpm` is the speed that it ended with.
+- Laundry stays in the drum, wet and perhaps soapy, until it's unloaded. Wet laundry soaks up less,
+  so it's sensed as a lighter load, and its unseen water can cause `slow_heat`.
+- An empty drum may be run, garments may share a name, and any program takes detergent.
+- An idle washer uses nothing, and water doesn't cool or evaporate.
+- While the disk can't be written, the simulated clock stands still, and doesn't make that time up.
