@@ -105,8 +105,8 @@ These are about the simulated machine, whatever is done to it.
   power. It's also locked for as long as a cycle runs.
 - The drum never turns faster than the measured imbalance allows, and that's measured afresh each
   second. No spin that's allowed shakes it more than 1,200 g does at 1,000 rpm.
-- After a balance, it never retumbles a load that's even enough, and only gives up when it has
-  retumbled six times and no spin is safe.
+- The decision after a balance never retumbles a load that's even enough, and only gives up when the
+  retumbles are used up and no spin is safe. That the cycle acts on it is only tested.
 - Every cycle ends within seven hours of having power. It does so with no time remaining, and at
   exactly the quoted time plus the listed delays.
 - The meters equal what's on the receipts plus what the running cycle has used, and a receipt names

@@ -44,6 +44,16 @@ pub type Washer {
       and run.started_at == @now - run.cycle.schedule.elapsed
       and @hardware.door is :locked
   }
+  // Nothing hands a running cycle to someone else, rewrites its quote or winds back its count.
+  claim every method {
+    if old @run is some(before) and @run is some(after) {
+      after.id == before.id
+        and after.order == before.order
+        and after.started_at == before.started_at
+        and after.cycle.schedule.quoted == before.cycle.schedule.quoted
+        and after.cycle.powered_seconds >= before.cycle.powered_seconds
+    }
+  }
 
 pub Washer is Bytes
 
@@ -69,6 +79,10 @@ pub fn Washer.set_condition(edit self, part: Part, condition: Condition) {
 
 // Returns the new run's id.
 pub fn Washer.start(edit self, take order: Order) -> Int {
+  claim if succeeds {
+    @run is some(run) and run.id == result and run.order == old order
+  }
+
   if @run is not none { fail Refusal.busy }
   @hardware.lock_door()
   @hardware.add_detergent(order.detergent_ml)
