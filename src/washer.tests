@@ -97,6 +97,12 @@ test "laundry that soaks up over 30 liters is drained and handed back" {
   expect washer.hardware.door is :closed
 }
 
+test "a load that's only just over 30 liters is handed back too" {
+  var washer = started(:quick, [(75, 100, 400), (1, each(1, 100, 200), 100)])
+  washer.set_condition(:inlet, each(:ok, :weak))
+  expect washer.finish().cycle.outcome is :faulted(:overloaded)
+}
+
 // ## Balance
 
 test "one pair of jeans is retumbled three times, and then spun slower and for longer" {
@@ -104,6 +110,18 @@ test "one pair of jeans is retumbled three times, and then spun slower and for l
   expect receipt.cycle.outcome is :finished
   expect receipt.cycle.retumbles == 3 and receipt.cycle.spin_rpm == 800
   expect receipt.delay(:retumble) == 3 * 75 and receipt.delay(:slow_spin) == 120
+}
+
+test "whichever slower speed is settled for, the spin runs for 120 seconds more" {
+  (grams, rpm) = each((1_200, 1_000), (1_800, 800), (3_000, 600))
+  var washer = started(:spin, [(1, grams, 0)])
+  washer.run_until(:spin)
+  began = washer.now
+  washer.run_until(:stop)
+  expect washer.now - began == 300 + 120 and washer.hardware.rpm == rpm
+
+  receipt = washer.finish()
+  expect receipt.reasons() == [:retumble, :slow_spin] and receipt.delay(:slow_spin) == 120
 }
 
 test "a load that's even enough for its program isn't retumbled" {
@@ -292,12 +310,38 @@ test "a power cut in the spin lets the drum coast, and the spin then starts over
   expect receipt.cycle.outcome is :finished and receipt.delay(:power_cut) == seconds + 200 + 30
 }
 
-test "the fourth power cut in a spin stops the cycle" {
+test "a power cut in the balance starts the balance over" {
+  seconds = each(0, 5)
+  var washer = started(:spin, [average_load])
+  washer.run_until(:balance)
+  washer.run_for(29)
+  washer.set_power(false)
+  washer.run_for(seconds)
+  washer.set_power(true)
+  expect washer.cycle().schedule.stage is :balance and washer.cycle().schedule.left == 30
+
+  receipt = washer.finish()
+  expect receipt.cycle.outcome is :finished and receipt.delay(:power_cut) == seconds + 29
+}
+
+test "switching the power to how it already is changes nothing" {
+  is_on = each(false, true)
+  var washer = started(:spin, [average_load])
+  washer.run_until(each(Stage.drain, :balance, :spin, :stop))
+  washer.run_for(10)
+  washer.set_power(is_on)
+  before = copy washer
+  washer.set_power(is_on)
+  expect washer == before
+}
+
+test "the fourth power cut in a balance or a spin stops the cycle" {
+  (stage, seconds) = each((Stage.balance, 10), (:spin, 100))
   var washer = started(:spin, [average_load])
   for _ in 0..4 {
     expect washer.cycle().outcome is :finished
-    washer.run_until(:spin)
-    washer.run_for(100)
+    washer.run_until(stage)
+    washer.run_for(seconds)
     washer.set_power(false)
     washer.set_power(true)
   }
