@@ -64,6 +64,14 @@ pub type Hardware {
   claim @door is :locked or (@rpm == 0 and @tub.level_ml <= sill_ml)
   // **The speed** is never more than the measured imbalance allows.
   claim @rpm <= allowed_rpm(@imbalance_grams)
+  // Only what clings is measured, so no garment may be loose in a spin.
+  claim if @rpm >= clinging_rpm { @laundry.is_clinging() } else { @laundry.is_loose() }
+  // Only time changes the speed or what a turning drum holds, so the measurement can't go stale.
+  claim every method except [run_second] {
+    @rpm == old @rpm
+      and @imbalance_grams == old @imbalance_grams
+      and (@rpm == 0 or (@laundry == old @laundry and @tub.soaked_ml == old @tub.soaked_ml))
+  }
 
 pub Hardware is Bytes
 

@@ -48,6 +48,12 @@ pub fn Laundry.dry_grams(self) -> Int { @items.sum(item => item.garment.grams) }
 
 pub fn Laundry.capacity_ml(self) -> Int { @items.sum(item => item.garment.capacity_ml()) }
 
+pub spec fn Laundry.garments(self) -> [Garment] { @items.map(item => item.garment) }
+
+pub fn Laundry.is_clinging(self) -> Bool { @items.all(item => item.sector is not none) }
+
+pub fn Laundry.is_loose(self) -> Bool { @items.all(item => item.sector is none) }
+
 pub fn Laundry.add(edit self, take garment: Garment) {
   if @items.size >= max_garments or @dry_grams() + garment.grams > max_load_grams {
     fail Refusal.drum_full
@@ -84,10 +90,16 @@ pub fn Laundry.imbalance_grams(self, soaked_ml: Int) -> Int {
 // in a random order. A swaying drum tends to throw each toward its light side, so each takes the
 // best of a few random sectors.
 pub fn Laundry.cling(edit self, soaked_ml: Int, seed: Int) {
+  claim @is_clinging() and @garments() == (old self).garments()
+
   weights = @wet_grams(soaked_ml)
   var rng = random.new(seed), order = List.filled_by(@items.size, index => index), pull = Pull {}
   rng.shuffle(edit order)
-  for index in order {
+  for done, index in order {
+    invariant @items.size == (old @items).size
+    invariant every i in 0..@items.size { @items[i].garment == (old @items)[i].garment }
+    invariant every i in 0..done { @items[order[i]].sector is not none }
+
     chances = List.filled_by(4, _ => Sector(rng.below(sector_count)))
     sector = chances.min_by(chance => pull.plus(weights[index], chance).grams())
       else panic("the list isn't empty")
@@ -97,5 +109,7 @@ pub fn Laundry.cling(edit self, soaked_ml: Int, seed: Int) {
 }
 
 pub fn Laundry.fall(edit self) {
+  claim @is_loose() and @garments() == (old self).garments()
+
   for edit item in @items { item.sector = none }
 }
