@@ -66,6 +66,7 @@ pub type Hardware {
   claim @rpm <= allowed_rpm(@imbalance_grams)
   // Only what clings is measured, so no garment may be loose in a spin.
   claim if @rpm >= clinging_rpm { @laundry.is_clinging() } else { @laundry.is_loose() }
+  claim @tub.soaked_ml <= @laundry.capacity_ml()
   // Only time changes the speed or what a turning drum holds, so the measurement can't go stale.
   claim every method except [run_second] {
     @rpm == old @rpm

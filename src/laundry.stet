@@ -13,6 +13,10 @@ pub type Grams = Int where 1 <= it <= max_load_grams
 // The water that a garment can hold, as a percentage of its dry weight.
 pub type Absorbency = Int where 0 <= it <= 400
 
+// No load can hold more water than this.
+pub const max_capacity_ml = max_load_grams * 4
+const max_wet_grams = max_load_grams + max_capacity_ml
+
 pub data Garment { name: Name, grams: Grams, absorbency: Absorbency }
 
 fn Garment.capacity_ml(self) -> Int { @grams * @absorbency / 100 }
@@ -32,13 +36,28 @@ pub data Item { garment: Garment, sector: Sector? = none }
 type Pull { x: Int = 0, y: Int = 0 }
 
 fn Pull.plus(self, grams: Int, sector: Sector) -> Pull {
+  proved require 0 <= grams <= max_wet_grams and @is_within(max_wet_grams)
+  claim never panics
+  claim (result.x - @x).abs() <= 1_000 * grams and (result.y - @y).abs() <= 1_000 * grams
+
   quarter_turn_back = (sector + 9) % sector_count
   Pull { x: @x + grams * cosines[sector], y: @y + grams * cosines[quarter_turn_back] }
 }
 
-fn Pull.grams(self) -> Int { (@x * @x + @y * @y).isqrt().ceil_div(1_000) }
+// Whether this much weight could pull so hard.
+spec fn Pull.is_within(self, grams: Int) -> Bool {
+  -1_000 * grams <= @x <= 1_000 * grams and -1_000 * grams <= @y <= 1_000 * grams
+}
+
+fn Pull.grams(self) -> Int {
+  proved require @is_within(max_wet_grams)
+  claim never panics
+
+  (@x * @x + @y * @y).isqrt().ceil_div(1_000)
+}
 
 pub type Laundry { pub readonly items: List<Item> = [] } where items.size <= max_garments
+  claim @items.sum(item => item.garment.grams) <= max_load_grams
 
 pub Laundry is Bytes
 
@@ -46,7 +65,13 @@ pub fn Laundry.empty() -> Laundry { Laundry {} }
 
 pub fn Laundry.dry_grams(self) -> Int { @items.sum(item => item.garment.grams) }
 
-pub fn Laundry.capacity_ml(self) -> Int { @items.sum(item => item.garment.capacity_ml()) }
+pub fn Laundry.capacity_ml(self) -> Int {
+  claim 0 <= result <= max_capacity_ml
+
+  proof sum_le(@items, item => item.garment.capacity_ml(), item => 4 * item.garment.grams)
+  proof sum_scaled(@items, 4, item => item.garment.grams, item => 4 * item.garment.grams)
+  @items.sum(item => item.garment.capacity_ml())
+}
 
 pub spec fn Laundry.garments(self) -> [Garment] { @items.map(item => item.garment) }
 
@@ -64,22 +89,40 @@ pub fn Laundry.add(edit self, take garment: Garment) {
 
 // What each item weighs when the laundry holds this much water, which is shared out by capacity.
 pub fn Laundry.wet_grams(self, soaked_ml: Int) -> List<Int> {
-  capacity_ml = @capacity_ml()
-  @items.map(item => {
-    water_ml = if capacity_ml == 0 {
-      0
-    } else {
-      soaked_ml * item.garment.capacity_ml() / capacity_ml
-    }
+  proved require 0 <= soaked_ml <= @capacity_ml()
+  claim never panics
+  claim result.size == @items.size
+  claim result.all(grams => grams > 0) and result.sum() <= max_wet_grams
 
-    item.garment.grams + water_ml
-  })
+  capacity_ml = @capacity_ml()
+  proof sum_le(
+    @items,
+    item => item.garment.wet_grams(soaked_ml, capacity_ml),
+    item => 5 * item.garment.grams,
+  )
+  proof sum_scaled(@items, 5, item => item.garment.grams, item => 5 * item.garment.grams)
+  @items.map(item => item.garment.wet_grams(soaked_ml, capacity_ml))
+}
+
+fn Garment.wet_grams(self, load_soaked_ml: Int, load_capacity_ml: Int) -> Int {
+  proved require 0 <= load_soaked_ml <= load_capacity_ml <= max_capacity_ml
+  claim never panics
+  claim @grams <= result <= @grams + @capacity_ml()
+
+  if load_capacity_ml == 0 { return @grams }
+  @grams + load_soaked_ml * @capacity_ml() / load_capacity_ml
 }
 
 // How much of the clinging weight isn't offset from the other side, rounded up.
 pub fn Laundry.imbalance_grams(self, soaked_ml: Int) -> Int {
+  proved require 0 <= soaked_ml <= @capacity_ml()
+  claim never panics
+
+  weights = @wet_grams(soaked_ml)
   var pull = Pull {}
-  for index, grams in @wet_grams(soaked_ml) {
+  for index, grams in weights {
+    invariant pull.is_within(weights[..index].sum())
+
     if @items[index].sector is some(sector) { pull = pull.plus(grams, sector) }
   }
 
@@ -90,16 +133,25 @@ pub fn Laundry.imbalance_grams(self, soaked_ml: Int) -> Int {
 // in a random order. A swaying drum tends to throw each toward its light side, so each takes the
 // best of a few random sectors.
 pub fn Laundry.cling(edit self, soaked_ml: Int, seed: Int) {
+  proved require 0 <= soaked_ml <= @capacity_ml()
+  claim never panics
   claim @is_clinging() and @garments() == (old self).garments()
 
   weights = @wet_grams(soaked_ml)
   var rng = random.new(seed), order = List.filled_by(@items.size, index => index), pull = Pull {}
+  spec unshuffled = order
+  prove unshuffled.map(i => weights[i]) == weights
   rng.shuffle(edit order)
+  proof permutation_sum(order, unshuffled, i => weights[i])
+  prove order.sum(i => weights[i]) == weights.sum()
   for done, index in order {
+    invariant pull.is_within(order[..done].sum(i => weights[i]))
     invariant @items.size == (old @items).size
     invariant every i in 0..@items.size { @items[i].garment == (old @items)[i].garment }
     invariant every i in 0..done { @items[order[i]].sector is not none }
 
+    prove order[..done + 1].sum(i => weights[i]) <= order.sum(i => weights[i])
+    prove pull.is_within(max_wet_grams - weights[index])
     chances = List.filled_by(4, _ => Sector(rng.below(sector_count)))
     sector = chances.min_by(chance => pull.plus(weights[index], chance).grams())
       else panic("the list isn't empty")
