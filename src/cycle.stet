@@ -2,7 +2,7 @@
 // sensors show. It never sees the laundry itself.
 import bytes { Bytes }
 import ./balance
-import ./hardware { Outputs, Sensors }
+import ./hardware { braking_seconds, Outputs, Sensors }
 import ./program { max_soaked_ml, Program, Recipe, sensing_level_ml, SoakedMl, Stage }
 import ./schedule { Reason, Schedule, Seconds }
 import ./speed { allowed_rpm, clinging_rpm, Rpm, tumbling_rpm }
@@ -70,7 +70,23 @@ pub type Cycle {
 
 pub Cycle is Bytes
 
+// What holds between one step and the next. The helpers below may break it partway through a step.
+pub spec fn Cycle.is_on_track(self) -> Bool {
+  @schedule.is_in_order()
+    and (@outcome is :finished or @schedule.stage is :stop)
+    and @checkpoint.spent <= @schedule.spent
+    and if @schedule.stage is :stop { @has_time_to_brake() }
+}
+
+// The last stage is never cut so short that the drum could still be turning when it ends.
+spec fn Cycle.has_time_to_brake(self) -> Bool {
+  @schedule.spent + @schedule.left >= braking_seconds
+    and (@checkpoint.spent == 0 or @checkpoint.spent >= braking_seconds)
+}
+
 pub fn Cycle.new(program: Program, sensors: Sensors) -> Cycle {
+  claim result.is_on_track()
+
   var cycle = Cycle { schedule: Schedule.new(program), unseen_at_start_ml: unseen_ml(sensors) }
   cycle.take_checkpoint(sensors)
   cycle
@@ -98,6 +114,17 @@ pub fn Cycle.outputs(self, sensors: Sensors) -> Outputs {
 
 // Accounts for a second that has just been run. The cycle is over once no time remains.
 pub fn Cycle.review(edit self, sensors: Sensors) {
+  proved require @is_on_track() and @schedule.left > 0
+  claim @is_on_track()
+
+  // It only ends from the last stage, and with the water gone unless it says that it isn't.
+  claim if @schedule.left == 0 {
+    old @schedule.stage is :stop
+      and @schedule.spent == old @schedule.spent + 1
+      and @schedule.upcoming.is_empty()
+      and (sensors.level_ml == 0 or @outcome is :faulted(:drain_failed))
+  }
+
   @schedule.spend_second()
   @powered_seconds += 1
   if @schedule.stage is :sense and @soaked_ml(sensors) > max_soaked_ml {
@@ -123,6 +150,9 @@ fn Cycle.move_on_if_due(edit self, sensors: Sensors) {
 
 // In the last stage it's too late to cancel, since there's nothing left to skip.
 pub fn Cycle.cancel(edit self, sensors: Sensors) {
+  proved require @is_on_track() and @schedule.left > 0
+  claim @is_on_track()
+
   if @schedule.stage is :stop { return }
   @stop_early(:canceled)
   @move_on_if_due(sensors)
@@ -131,6 +161,9 @@ pub fn Cycle.cancel(edit self, sensors: Sensors) {
 // Most stages just wait for the power. But a coasting drum drops its laundry, so a spin has to
 // start over from a new measurement.
 pub fn Cycle.lose_power(edit self, sensors: Sensors) {
+  proved require @is_on_track() and @schedule.left > 0
+  claim @is_on_track()
+
   if @schedule.stage is not :balance | :spin { return }
   if @restarts >= max_restarts {
     @stop_early(:faulted(:power_unsteady))

@@ -3,7 +3,7 @@
 import bytes { Bytes }
 import ./laundry { Garment, Laundry }
 import ./refusal { Refusal }
-import ./speed { allowed_rpm, clinging_rpm, Rpm, tumbling_rpm }
+import ./speed { allowed_rpm, clinging_rpm, max_rpm, Rpm, tumbling_rpm }
 import ./tub { Amount, Tub }
 
 // Any more free water than this would spill out of an open door.
@@ -21,6 +21,9 @@ const wring_ml_per_second = 120
 
 pub const motor_rpm_per_second = 20
 const coasting_rpm_per_second = 10
+
+// With power, the drum stops within this time from any speed.
+pub const braking_seconds = max_rpm / motor_rpm_per_second
 
 pub type Door = open | closed | locked
 

@@ -27,6 +27,14 @@ pub table Stage | max_seconds: Int {
   stop          | 600  // Brakes and pumps out. Every cycle ends with it, however it went.
 }
 
+// Whether this stage may have so many others after it. The last three are always the balance, the
+// spin and the stop, though a cycle that stops early skips to the last.
+pub spec fn Stage.may_precede(self, count: Int) -> Bool {
+  (self is :balance) == (count == 2)
+    and (self is :spin) == (count == 1)
+    and (self is :stop) == (count == 0)
+}
+
 pub fn Program.stages(self) -> List<Stage> {
   match self {
     :quick | :cotton | :hot | :delicate => [

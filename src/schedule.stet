@@ -34,7 +34,16 @@ pub type Schedule {
 
 pub Schedule is Bytes
 
+// Every stage is in its place, and sensing only ever comes first.
+pub spec fn Schedule.is_in_order(self) -> Bool {
+  @stage.may_precede(@upcoming.size) and every i in 0..@upcoming.size {
+    @upcoming[i] is not :sense and @upcoming[i].may_precede(@upcoming.size - 1 - i)
+  }
+}
+
 pub fn Schedule.new(program: Program) -> Schedule {
+  claim result.is_in_order()
+
   recipe = Recipe { program }
   var upcoming = program.stages()
   quoted = upcoming.sum(stage => recipe.seconds(stage))

@@ -1,6 +1,7 @@
 // The drum's speeds, and how far an uneven load limits them.
 
-pub type Rpm = Int where 0 <= it <= 1_400
+pub const max_rpm = 1_400
+pub type Rpm = Int where 0 <= it <= max_rpm
 
 pub const tumbling_rpm = 50
 

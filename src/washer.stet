@@ -1,7 +1,9 @@
 // The whole machine: its body, the cycle that's running in it, and the simulated clock.
 import bytes { Bytes }
 import ./cycle { Cycle, max_cycle_seconds }
-import ./hardware { Condition, Hardware, Outputs, Part }
+import ./hardware {
+  braking_seconds, Condition, Hardware, motor_rpm_per_second, Outputs, Part, sill_ml,
+}
 import ./laundry { Garment }
 import ./name { Name }
 import ./program { Program }
@@ -44,6 +46,11 @@ pub type Washer {
       and run.started_at == @now - run.cycle.schedule.elapsed
       and @hardware.door is :locked
   }
+  claim if @run is some(run) { run.cycle.is_on_track() and keeps_pace(@hardware, run.cycle) }
+  // **Between cycles** the drum is still, and the door is only locked to hold back water.
+  claim if @run is none {
+    @hardware.rpm == 0 and (@hardware.door is :locked) == (@hardware.tub.level_ml > sill_ml)
+  }
   // Nothing hands a running cycle to someone else, rewrites its quote or winds back its count.
   claim every method {
     if old @run is some(before) and @run is some(after) {
@@ -56,6 +63,13 @@ pub type Washer {
   }
 
 pub Washer is Bytes
+
+// The body is where the controller supposes it to be: in the last stage, it has been braking.
+spec fn keeps_pace(hardware: Hardware, cycle: Cycle) -> Bool {
+  if cycle.schedule.stage is :stop {
+    hardware.rpm <= max(braking_seconds - cycle.schedule.spent, 0) * motor_rpm_per_second
+  }
+}
 
 pub fn Washer.new() -> Washer { Washer {} }
 
@@ -132,6 +146,11 @@ pub fn Washer.tick(edit self) -> Run? {
           + receipt.cycle.schedule.delays.values().sum()
   }
 
+  // The laundry is handed back, drained, after every cycle that doesn't say why it can't be.
+  claim if result is some(receipt) and receipt.cycle.outcome is not :faulted(:drain_failed) {
+    @hardware.door is :closed and @hardware.tub.level_ml == 0
+  }
+
   @now += 1
   if edit @run is some(run) {
     run_second(edit @hardware, edit run)
@@ -147,6 +166,8 @@ pub fn Washer.tick(edit self) -> Run? {
 }
 
 fn run_second(edit hardware: Hardware, edit run: Run) {
+  proved require run.cycle.is_on_track() and run.cycle.schedule.left > 0
+
   before = read_meters(hardware)
   hardware.run_second(run.cycle.outputs(hardware.sensors()))
   run.used = run.used.plus(read_meters(hardware).minus(before))
