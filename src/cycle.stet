@@ -3,7 +3,9 @@
 import bytes { Bytes }
 import ./balance
 import ./hardware { braking_seconds, Outputs, Sensors }
-import ./program { max_soaked_ml, Program, Recipe, sensing_level_ml, SoakedMl, Stage }
+import ./program {
+  average_soaked_ml, max_soaked_ml, Program, Recipe, sensing_level_ml, SoakedMl, Stage,
+}
 import ./schedule { Reason, Schedule, Seconds }
 import ./speed { allowed_rpm, clinging_rpm, Rpm, tumbling_rpm }
 
@@ -67,6 +69,27 @@ pub type Cycle {
       + (max_restarts - @restarts) * (Stage.balance.max_seconds + Stage.spin.max_seconds)
       + (if @outcome is :finished { Stage.stop.max_seconds } else { 0 })
     <= max_cycle_seconds
+  // **Each delay matches what the cycle did.**
+  claim @schedule.delay(:retumble) == 75 * @retumbles
+  claim @schedule.delay(:extra_rinse).sign() == @extra_rinses.sign()
+  claim if @schedule.recipe.is_spin_slowed {
+    @schedule.delay(:slow_spin) == 120
+      and @spin_rpm is some(rpm)
+      and rpm < @schedule.recipe.program.rpm
+  } else {
+    @schedule.delay(:slow_spin) == 0
+  }
+  claim @schedule.delay(:load_size) <= 0 or @schedule.recipe.soaked_ml > average_soaked_ml
+  claim @schedule.delay(:load_size) >= 0 or @schedule.recipe.soaked_ml < average_soaked_ml
+  claim @load_grams is not none or @schedule.recipe.soaked_ml == average_soaked_ml
+  claim @schedule.delay(:stopped_early) == 0 or @outcome is not :finished
+  // The time without power is all listed. Any more than that is spinning that was done over.
+  claim 0
+    <= @schedule.delay(:power_cut) - (@schedule.elapsed - @powered_seconds)
+    <= @restarts * (Stage.balance.max_seconds + Stage.spin.max_seconds)
+  claim if @schedule.stage is :balance | :spin {
+    @schedule.left <= @schedule.recipe.seconds(@schedule.stage)
+  }
 
 pub Cycle is Bytes
 
@@ -74,6 +97,7 @@ pub Cycle is Bytes
 pub spec fn Cycle.is_on_track(self) -> Bool {
   @schedule.is_in_order()
     and (@outcome is :finished or @schedule.stage is :stop)
+    and (@schedule.stage is not :sense or @load_grams is none)
     and @checkpoint.spent <= @schedule.spent
     and if @schedule.stage is :stop { @has_time_to_brake() }
 }
@@ -204,6 +228,9 @@ fn Cycle.take_checkpoint(edit self, sensors: Sensors) {
 }
 
 fn Cycle.follow_job(edit self, job: Job, gap: Int, sensors: Sensors) {
+  proved require @schedule.is_in_order() and (@schedule.stage is not :sense or @load_grams is none)
+  proved require @shortfall(sensors) == some((job, gap))
+
   // A stage that was extended ends as soon as its job is done, and gives back the rest.
   is_overtime = @checkpoint.spent > 0
   if gap <= 0 and is_overtime { @schedule.end_stage(job.delay) }
@@ -221,6 +248,8 @@ fn Cycle.follow_job(edit self, job: Job, gap: Int, sensors: Sensors) {
 // ## Decisions
 
 fn Cycle.complete_stage(edit self, sensors: Sensors) {
+  proved require @schedule.is_in_order() and (@schedule.stage is not :sense or @load_grams is none)
+
   match @schedule.stage {
     :sense => @fit_to_load(sensors)
     :rinse => if not @schedule.upcoming.has(:rinse) { @check_suds(sensors) }
@@ -230,9 +259,22 @@ fn Cycle.complete_stage(edit self, sensors: Sensors) {
 }
 
 fn Cycle.fit_to_load(edit self, sensors: Sensors) {
+  proved require @schedule.stage is :sense and @load_grams is none
+
   soaked_ml = SoakedMl(@soaked_ml(sensors))
   @load_grams = soaked_ml * 100 / typical_absorbency
-  @schedule.change_recipe(:load_size, Recipe { ..@schedule.recipe, soaked_ml })
+  recipe = Recipe { ..@schedule.recipe, soaked_ml }
+  proof {
+    if soaked_ml <= average_soaked_ml {
+      program.heavier_is_no_quicker(recipe, @schedule.recipe, @schedule.upcoming)
+    }
+
+    if soaked_ml >= average_soaked_ml {
+      program.heavier_is_no_quicker(@schedule.recipe, recipe, @schedule.upcoming)
+    }
+  }
+
+  @schedule.change_recipe(:load_size, recipe)
 }
 
 fn Cycle.check_suds(edit self, sensors: Sensors) {
@@ -243,6 +285,8 @@ fn Cycle.check_suds(edit self, sensors: Sensors) {
 }
 
 fn Cycle.choose_spin(edit self, sensors: Sensors) {
+  proved require @schedule.stage is :balance and @schedule.upcoming == [:spin, :stop]
+
   wanted = @schedule.recipe.program.rpm
   match balance.decide(sensors.imbalance_grams, wanted, @retumbles) {
     :spin(rpm) => {

@@ -65,10 +65,12 @@ pub const sensing_level_ml = 5_000
 pub const max_soaked_ml = 30_000
 pub type SoakedMl = Int where 0 <= it <= max_soaked_ml
 
+pub const average_soaked_ml = 8_000
+
 // A program, fitted to a load.
 pub data Recipe {
   program: Program,
-  soaked_ml: SoakedMl = 8_000,  // Until it's sensed, this is a guess at an average load.
+  soaked_ml: SoakedMl = average_soaked_ml,  // Until it's sensed, this is a guess.
   is_spin_slowed: Bool = false,
 }
 
@@ -100,4 +102,18 @@ pub fn Recipe.seconds(self, stage: Stage) -> Int {
     :spin => @program.spin_seconds + if @is_spin_slowed { 120 } else { 0 }
     :stop => 100
   }
+}
+
+// No stage is quicker for a heavier load.
+pub proof fn heavier_is_no_quicker(light: Recipe, heavy: Recipe, stages: [Stage]) {
+  require light.program == heavy.program, light.is_spin_slowed == heavy.is_spin_slowed
+  require light.soaked_ml <= heavy.soaked_ml
+
+  claim stages.sum(stage => light.seconds(stage)) <= stages.sum(stage => heavy.seconds(stage))
+
+  prove every stage: Stage { light.seconds(stage) <= heavy.seconds(stage) } by {
+    cases light.program
+  }
+
+  sum_le(stages, stage => light.seconds(stage), stage => heavy.seconds(stage))
 }

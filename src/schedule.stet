@@ -53,6 +53,9 @@ pub fn Schedule.new(program: Program) -> Schedule {
 
 pub fn Schedule.remaining(self) -> Int { @left + total_seconds(@recipe, @upcoming) }
 
+// The seconds that are listed under this reason.
+pub fn Schedule.delay(self, reason: Reason) -> Int { @delays.get(reason) else 0 }
+
 fn total_seconds(recipe: Recipe, stages: [Stage]) -> Int {
   stages.sum(stage => recipe.seconds(stage))
 }
@@ -80,37 +83,55 @@ pub fn Schedule.begin_next_stage(edit self) {
 
 // ## Departing from it
 
+// Since `before`, so many seconds were added under this reason, and none under any other.
+pub spec fn Schedule.has_added(self, before: Schedule, reason: Reason, seconds: Int) -> Bool {
+  every each: Reason {
+    @delay(each) == before.delay(each) + if each == reason { seconds } else { 0 }
+  }
+}
+
 // A second passes, and the cycle gets no further.
 pub fn Schedule.lose_second(edit self, reason: Reason) {
+  claim @has_added(old self, reason, 1)
+
   @elapsed += 1
   add_delay(edit @delays, reason, 1)
 }
 
 pub fn Schedule.extend_stage(edit self, reason: Reason, seconds: Seconds) {
   require seconds <= @slack()
+  claim @has_added(old self, reason, seconds)
 
   @left += seconds
   add_delay(edit @delays, reason, seconds)
 }
 
 pub fn Schedule.end_stage(edit self, reason: Reason) {
+  claim @has_added(old self, reason, -(old @left))
+
   add_delay(edit @delays, reason, -@left)
   @left = 0
 }
 
 // Adds stages that run right after this one.
 pub fn Schedule.insert(edit self, reason: Reason, take stages: List<Stage>) {
+  claim @has_added(old self, reason, @remaining() - (old self).remaining())
+
   add_delay(edit @delays, reason, total_seconds(@recipe, stages))
   @upcoming = stages + @upcoming
 }
 
 pub fn Schedule.drop_upcoming(edit self, reason: Reason) {
+  claim @has_added(old self, reason, @remaining() - (old self).remaining())
+
   add_delay(edit @delays, reason, -total_seconds(@recipe, @upcoming))
   @upcoming = []
 }
 
 // The new recipe applies from the next stage.
 pub fn Schedule.change_recipe(edit self, reason: Reason, recipe: Recipe) {
+  claim @has_added(old self, reason, @remaining() - (old self).remaining())
+
   change = total_seconds(recipe, @upcoming) - total_seconds(@recipe, @upcoming)
   add_delay(edit @delays, reason, change)
   @recipe = recipe

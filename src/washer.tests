@@ -41,7 +41,7 @@ fn receipt_for(program: Program, piles: [Pile], detergent_ml: DetergentMl = 0) -
   washer.finish()
 }
 
-fn Run.delay(self, reason: Reason) -> Int { @cycle.schedule.delays.get(reason) else 0 }
+fn Run.delay(self, reason: Reason) -> Int { @cycle.schedule.delay(reason) }
 
 fn Run.reasons(self) -> List<Reason> { Reason.all.filter(reason => @delay(reason) != 0) }
 
