@@ -2,6 +2,7 @@
 // sensors show. It never sees the laundry itself.
 import bytes { Bytes }
 import ./balance
+import ./causes { Situation }
 import ./hardware { braking_seconds, Outputs, Sensors }
 import ./program {
   average_soaked_ml, max_soaked_ml, Program, Recipe, sensing_level_ml, SoakedMl, Stage,
@@ -122,6 +123,28 @@ fn unseen_ml(sensors: Sensors) -> Int { sensors.metered_ml - sensors.level_ml }
 // This is only right while the load is being sensed, before anything is pumped out.
 fn Cycle.soaked_ml(self, sensors: Sensors) -> Int { unseen_ml(sensors) - @unseen_at_start_ml }
 
+spec fn Cycle.situation(self, sensors: Sensors, is_time_up: Bool) -> Situation {
+  Situation {
+    stage: @schedule.stage,
+    is_time_up,
+    recipe: @schedule.recipe,
+    retumbles: @retumbles,
+    extra_rinses: @extra_rinses,
+    soaked_ml: sensors.metered_ml - sensors.level_ml - @unseen_at_start_ml,
+    sensors,
+  }
+}
+
+// Whether a second with power, which ends with these sensors, may lead to `after`.
+pub spec fn Cycle.may_lead_to(self, after: Cycle, sensors: Sensors) -> Bool {
+  @situation(sensors, is_time_up: @schedule.left == 1).explains(self, after)
+}
+
+// The same for one of review's helpers, which runs when the second has already been spent.
+spec fn Cycle.may_become(self, after: Cycle, sensors: Sensors) -> Bool {
+  @situation(sensors, is_time_up: @schedule.left == 0).explains(self, after)
+}
+
 pub fn Cycle.outputs(self, sensors: Sensors) -> Outputs {
   recipe = @schedule.recipe
   match @schedule.stage {
@@ -140,6 +163,7 @@ pub fn Cycle.outputs(self, sensors: Sensors) -> Outputs {
 pub fn Cycle.review(edit self, sensors: Sensors) {
   proved require @is_on_track() and @schedule.left > 0
   claim @is_on_track()
+  claim (old self).may_lead_to(self, sensors)
 
   // It only ends from the last stage, and with the water gone unless it says that it isn't.
   claim if @schedule.left == 0 {
@@ -230,6 +254,8 @@ fn Cycle.take_checkpoint(edit self, sensors: Sensors) {
 fn Cycle.follow_job(edit self, job: Job, gap: Int, sensors: Sensors) {
   proved require @schedule.is_in_order() and (@schedule.stage is not :sense or @load_grams is none)
   proved require @shortfall(sensors) == some((job, gap))
+  proved require if @schedule.stage is :sense { @soaked_ml(sensors) <= max_soaked_ml }
+  claim (old self).may_become(self, sensors)
 
   // A stage that was extended ends as soon as its job is done, and gives back the rest.
   is_overtime = @checkpoint.spent > 0
@@ -249,6 +275,9 @@ fn Cycle.follow_job(edit self, job: Job, gap: Int, sensors: Sensors) {
 
 fn Cycle.complete_stage(edit self, sensors: Sensors) {
   proved require @schedule.is_in_order() and (@schedule.stage is not :sense or @load_grams is none)
+  proved require @schedule.left == 0
+  proved require if @schedule.stage is :sense { sensors.level_ml >= sensing_level_ml }
+  claim (old self).may_become(self, sensors)
 
   match @schedule.stage {
     :sense => @fit_to_load(sensors)
@@ -260,6 +289,8 @@ fn Cycle.complete_stage(edit self, sensors: Sensors) {
 
 fn Cycle.fit_to_load(edit self, sensors: Sensors) {
   proved require @schedule.stage is :sense and @load_grams is none
+  proved require sensors.level_ml >= sensing_level_ml
+  claim (old self).may_become(self, sensors)
 
   soaked_ml = SoakedMl(@soaked_ml(sensors))
   @load_grams = soaked_ml * 100 / typical_absorbency
@@ -278,6 +309,9 @@ fn Cycle.fit_to_load(edit self, sensors: Sensors) {
 }
 
 fn Cycle.check_suds(edit self, sensors: Sensors) {
+  proved require @schedule.stage is :rinse and @schedule.left == 0
+  claim (old self).may_become(self, sensors)
+
   if sensors.suds_ppm <= max_clean_suds_ppm { return }
   if @extra_rinses >= max_extra_rinses { return @stop_early(:faulted(:too_sudsy)) }
   @extra_rinses += 1
@@ -286,6 +320,8 @@ fn Cycle.check_suds(edit self, sensors: Sensors) {
 
 fn Cycle.choose_spin(edit self, sensors: Sensors) {
   proved require @schedule.stage is :balance and @schedule.upcoming == [:spin, :stop]
+  proved require @schedule.left == 0
+  claim (old self).may_become(self, sensors)
 
   wanted = @schedule.recipe.program.rpm
   match balance.decide(sensors.imbalance_grams, wanted, @retumbles) {
@@ -306,6 +342,9 @@ fn Cycle.choose_spin(edit self, sensors: Sensors) {
 
 // Garments dry at different rates, so a spin can get worse as it goes. It's then slowed for good.
 fn Cycle.follow_imbalance(edit self, sensors: Sensors) {
+  proved require @schedule.stage is :spin
+  claim (old self).may_become(self, sensors)
+
   allowed = allowed_rpm(sensors.imbalance_grams)
   if allowed == clinging_rpm {
     @stop_early(:faulted(:unbalanced))
@@ -318,6 +357,9 @@ fn Cycle.follow_imbalance(edit self, sensors: Sensors) {
 // fails too, its fault is the one that's reported, since it explains why the door is still locked.
 fn Cycle.stop_early(edit self, outcome: Outcome) {
   proved require outcome is not :finished
+  claim every reason: Reason {
+    reason is :stopped_early or @schedule.delay(reason) == (old @schedule).delay(reason)
+  }
 
   if @outcome is :finished and @schedule.stage is not :stop {
     @schedule.end_stage(:stopped_early)

@@ -146,6 +146,16 @@ pub fn Washer.tick(edit self) -> Run? {
           + receipt.cycle.schedule.delays.values().sum()
   }
 
+  // No delay moves, and no fault is named, without cause.
+  claim if old @run is some(before) and (result else @run) is some(after) {
+    if @hardware.has_power {
+      before.cycle.may_lead_to(after.cycle, @hardware.sensors())
+    } else {
+      after.cycle.outcome == before.cycle.outcome
+        and after.cycle.schedule.has_added(before.cycle.schedule, :power_cut, 1)
+    }
+  }
+
   // The laundry is handed back, drained, after every cycle that doesn't say why it can't be.
   claim if result is some(receipt) and receipt.cycle.outcome is not :faulted(:drain_failed) {
     @hardware.door is :closed and @hardware.tub.level_ml == 0
