@@ -1,31 +1,48 @@
-// What has to have happened for a cycle to change a delay or name a fault. Only claims use this.
-// It has README.md's numbers written out, and calls none of the controller's decisions, so that a
-// slip in one of those can't be in both.
-import ./cycle { Cycle, Fault }
+// What has to have happened for a cycle to change a delay or name a fault, and what it has to do
+// when it does happen. Only claims use this. It has README.md's numbers written out, and calls none
+// of the controller's decisions, so that a slip in one of those can't be in both.
+import ./cycle { Fault, Outcome }
 import ./hardware { Sensors }
 import ./program { Recipe, Stage }
 import ./schedule { Reason }
-import ./speed { allowed_rpm }
+import ./speed { allowed_rpm, Rpm }
+
+// What a cycle tells its roommate that it has decided.
+pub spec data Report {
+  outcome: Outcome,
+  delays: Map<Reason, Int>,
+  retumbles: Int,
+  extra_rinses: Int,
+  spin_rpm: Rpm?,
+}
+
+spec fn Report.delay(self, reason: Reason) -> Int { @delays.get(reason) else 0 }
 
 // How things stand at the end of a second with power, before the controller reacts.
 pub spec data Situation {
   stage: Stage,
   is_time_up: Bool,
+  is_last_rinse: Bool,
   recipe: Recipe,
-  retumbles: Int,
-  extra_rinses: Int,
   soaked_ml: Int,  // Since the cycle began.
   sensors: Sensors,
+  before: Report,
 }
 
-// Whether there was cause for each delay that moved, and for any new fault.
-pub spec fn Situation.explains(self, before: Cycle, after: Cycle) -> Bool {
-  (after.outcome == before.outcome or after.outcome is :faulted(fault) and @shows(fault))
+pub spec fn Situation.allows(self, after: Report) -> Bool {
+  opaque
+  @explains(after) and @is_answered_by(after)
+}
+
+// ## Nothing is done without cause
+
+spec fn Situation.explains(self, after: Report) -> Bool {
+  (after.outcome == @before.outcome or after.outcome is :faulted(fault) and @shows(fault))
     and every reason: Reason {
-      spec seconds = after.schedule.delay(reason) - before.schedule.delay(reason)
+      spec seconds = after.delay(reason) - @before.delay(reason)
       seconds == 0
         or if seconds > 0 { @may_add(reason) } else { @may_give_back(reason) }
-        or reason is :stopped_early and after.outcome != before.outcome
+        or reason is :stopped_early and after.outcome != @before.outcome
     }
 }
 
@@ -57,8 +74,8 @@ spec fn Situation.shows(self, fault: Fault) -> Bool {
   match fault {
     :overloaded => @stage is :sense and @soaked_ml > 30_000
     :unbalanced => not (0 <= @sensors.imbalance_grams <= 3_000)
-      and (@stage is :spin or @stage is :balance and @is_time_up and @retumbles == 6)
-    :too_sudsy => @is_time_up and @is_sudsy() and @extra_rinses == 2
+      and (@stage is :spin or @stage is :balance and @is_time_up and @before.retumbles == 6)
+    :too_sudsy => @is_time_up and @is_sudsy() and @before.extra_rinses == 2
     :fill_failed => @is_time_up and @is_underfilled()
     :heat_failed => @is_time_up and @is_cold()
     :drain_failed => @is_time_up and @is_undrained()
@@ -66,11 +83,46 @@ spec fn Situation.shows(self, fault: Fault) -> Bool {
   }
 }
 
+// ## No cause is ignored
+
+spec fn Situation.is_answered_by(self, after: Report) -> Bool {
+  if @shows(:overloaded) { return after.outcome is :faulted(:overloaded) }
+  if @shows(:unbalanced) { return after.outcome is :faulted(:unbalanced) }
+  if @shows(:too_sudsy) { return after.outcome is :faulted(:too_sudsy) }
+  if not @is_time_up { return true }
+  if @is_underfilled() { return @extends_or_fails(after, :slow_fill, :fill_failed) }
+  if @is_cold() { return @extends_or_fails(after, :slow_heat, :heat_failed) }
+  if @is_undrained() { return @extends_or_fails(after, :slow_drain, :drain_failed) }
+  if @is_sudsy() { return after.extra_rinses == @before.extra_rinses + 1 }
+  @stage is not :balance or @retumbles_or_spins(after)
+}
+
+spec fn Situation.extends_or_fails(self, after: Report, reason: Reason, fault: Fault) -> Bool {
+  after.delay(reason) > @before.delay(reason) or after.outcome == :faulted(fault)
+}
+
+spec fn Situation.retumbles_or_spins(self, after: Report) -> Bool {
+  spec allowed = allowed_rpm(@sensors.imbalance_grams)
+  if @is_lopsided() and (@before.retumbles < 3 or allowed < 600) {
+    return after.retumbles == @before.retumbles + 1
+  }
+
+  after.retumbles == @before.retumbles
+    and after.spin_rpm == min(allowed, @recipe.program.rpm)
+    and after.delay(:slow_spin) == if @is_lopsided() { 120 } else { 0 }
+}
+
+// ## What the sensors show
+
 spec fn Situation.is_lopsided(self) -> Bool {
   @stage is :balance and allowed_rpm(@sensors.imbalance_grams) < @recipe.program.rpm
 }
 
-spec fn Situation.is_sudsy(self) -> Bool { @stage is :rinse and @sensors.suds_ppm > 500 }
+spec fn Situation.is_sudsy(self) -> Bool { @is_last_rinse and @sensors.suds_ppm > 500 }
+
+pub spec fn Situation.is_job_undone(self) -> Bool {
+  @is_underfilled() or @is_cold() or @is_undrained()
+}
 
 spec fn Situation.is_underfilled(self) -> Bool {
   @stage is :sense and @sensors.level_ml < 5_000

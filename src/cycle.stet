@@ -1,8 +1,10 @@
 // The controller for one cycle. Each second it chooses its outputs, and then reviews what the
 // sensors show. It never sees the laundry itself.
+part cycle_steps
+
 import bytes { Bytes }
 import ./balance
-import ./causes { Situation }
+import ./causes { Report, Situation }
 import ./hardware { braking_seconds, Outputs, Sensors }
 import ./program {
   average_soaked_ml, max_soaked_ml, Program, Recipe, sensing_level_ml, SoakedMl, Stage,
@@ -91,23 +93,11 @@ pub type Cycle {
   claim if @schedule.stage is :balance | :spin {
     @schedule.left <= @schedule.recipe.seconds(@schedule.stage)
   }
+  claim every method {
+    @schedule.quoted == old @schedule.quoted and @unseen_at_start_ml == old @unseen_at_start_ml
+  }
 
 pub Cycle is Bytes
-
-// What holds between one step and the next. The helpers below may break it partway through a step.
-pub spec fn Cycle.is_on_track(self) -> Bool {
-  @schedule.is_in_order()
-    and (@outcome is :finished or @schedule.stage is :stop)
-    and (@schedule.stage is not :sense or @load_grams is none)
-    and @checkpoint.spent <= @schedule.spent
-    and if @schedule.stage is :stop { @has_time_to_brake() }
-}
-
-// The last stage is never cut so short that the drum could still be turning when it ends.
-spec fn Cycle.has_time_to_brake(self) -> Bool {
-  @schedule.spent + @schedule.left >= braking_seconds
-    and (@checkpoint.spent == 0 or @checkpoint.spent >= braking_seconds)
-}
 
 pub fn Cycle.new(program: Program, sensors: Sensors) -> Cycle {
   claim result.is_on_track()
@@ -122,28 +112,6 @@ fn unseen_ml(sensors: Sensors) -> Int { sensors.metered_ml - sensors.level_ml }
 
 // This is only right while the load is being sensed, before anything is pumped out.
 fn Cycle.soaked_ml(self, sensors: Sensors) -> Int { unseen_ml(sensors) - @unseen_at_start_ml }
-
-spec fn Cycle.situation(self, sensors: Sensors, is_time_up: Bool) -> Situation {
-  Situation {
-    stage: @schedule.stage,
-    is_time_up,
-    recipe: @schedule.recipe,
-    retumbles: @retumbles,
-    extra_rinses: @extra_rinses,
-    soaked_ml: sensors.metered_ml - sensors.level_ml - @unseen_at_start_ml,
-    sensors,
-  }
-}
-
-// Whether a second with power, which ends with these sensors, may lead to `after`.
-pub spec fn Cycle.may_lead_to(self, after: Cycle, sensors: Sensors) -> Bool {
-  @situation(sensors, is_time_up: @schedule.left == 1).explains(self, after)
-}
-
-// The same for one of review's helpers, which runs when the second has already been spent.
-spec fn Cycle.may_become(self, after: Cycle, sensors: Sensors) -> Bool {
-  @situation(sensors, is_time_up: @schedule.left == 0).explains(self, after)
-}
 
 pub fn Cycle.outputs(self, sensors: Sensors) -> Outputs {
   recipe = @schedule.recipe
@@ -164,17 +132,31 @@ pub fn Cycle.review(edit self, sensors: Sensors) {
   proved require @is_on_track() and @schedule.left > 0
   claim @is_on_track()
   claim (old self).may_lead_to(self, sensors)
+  claim @powered_seconds == old @powered_seconds + 1
+  claim @schedule.elapsed == old @schedule.elapsed + 1
+  claim if @schedule.stage == old @schedule.stage and @schedule.stage is :sense | :stop {
+    @schedule.spent == old @schedule.spent + 1
+  } else {
+    @schedule.stage is not :sense and (@schedule.stage is not :stop or @schedule.spent == 0)
+  }
 
   // It only ends from the last stage, and with the water gone unless it says that it isn't.
   claim if @schedule.left == 0 {
     old @schedule.stage is :stop
-      and @schedule.spent == old @schedule.spent + 1
       and @schedule.upcoming.is_empty()
       and (sensors.level_ml == 0 or @outcome is :faulted(:drain_failed))
   }
 
   @schedule.spend_second()
   @powered_seconds += 1
+  @react(sensors)
+  @move_on_if_due(sensors)
+}
+
+fn Cycle.react(edit self, sensors: Sensors) {
+  proved require @is_on_track() and @checkpoint.spent < @schedule.spent
+  claim (old self).may_react_with(self, sensors)
+
   if @schedule.stage is :sense and @soaked_ml(sensors) > max_soaked_ml {
     @stop_early(:faulted(:overloaded))
   } else if @schedule.stage is :spin {
@@ -184,11 +166,18 @@ pub fn Cycle.review(edit self, sensors: Sensors) {
   } else if @schedule.left == 0 {
     @complete_stage(sensors)
   }
-
-  @move_on_if_due(sensors)
 }
 
 fn Cycle.move_on_if_due(edit self, sensors: Sensors) {
+  proved require @has_decided()
+  claim @is_on_track() and identical(@report(), (old self).report())
+  claim @schedule.elapsed == old @schedule.elapsed
+  claim if old @schedule.left > 0 or old @schedule.upcoming.is_empty() {
+    identical(self, old self)
+  } else {
+    @schedule.left > 0 and @schedule.spent == 0 and @schedule.stage == old @schedule.upcoming[0]
+  }
+
   if @schedule.left > 0 or @schedule.upcoming.is_empty() { return }
   @schedule.begin_next_stage()
   @take_checkpoint(sensors)
@@ -252,10 +241,9 @@ fn Cycle.take_checkpoint(edit self, sensors: Sensors) {
 }
 
 fn Cycle.follow_job(edit self, job: Job, gap: Int, sensors: Sensors) {
-  proved require @schedule.is_in_order() and (@schedule.stage is not :sense or @load_grams is none)
-  proved require @shortfall(sensors) == some((job, gap))
-  proved require if @schedule.stage is :sense { @soaked_ml(sensors) <= max_soaked_ml }
-  claim (old self).may_become(self, sensors)
+  proved require @is_on_track() and not @is_overloaded(sensors)
+  proved require @shortfall(sensors) == some((job, gap)) and @checkpoint.spent < @schedule.spent
+  claim (old self).may_react_with(self, sensors)
 
   // A stage that was extended ends as soon as its job is done, and gives back the rest.
   is_overtime = @checkpoint.spent > 0
@@ -274,10 +262,10 @@ fn Cycle.follow_job(edit self, job: Job, gap: Int, sensors: Sensors) {
 // ## Decisions
 
 fn Cycle.complete_stage(edit self, sensors: Sensors) {
-  proved require @schedule.is_in_order() and (@schedule.stage is not :sense or @load_grams is none)
-  proved require @schedule.left == 0
-  proved require if @schedule.stage is :sense { sensors.level_ml >= sensing_level_ml }
-  claim (old self).may_become(self, sensors)
+  proved require @is_on_track() and not @is_overloaded(sensors)
+  proved require @schedule.left == 0 and @schedule.stage is not :spin
+  proved require not @situation(sensors, is_time_up: true).is_job_undone()
+  claim (old self).may_react_with(self, sensors)
 
   match @schedule.stage {
     :sense => @fit_to_load(sensors)
@@ -288,9 +276,10 @@ fn Cycle.complete_stage(edit self, sensors: Sensors) {
 }
 
 fn Cycle.fit_to_load(edit self, sensors: Sensors) {
-  proved require @schedule.stage is :sense and @load_grams is none
+  proved require @is_on_track() and not @is_overloaded(sensors)
+  proved require @schedule.stage is :sense and @schedule.left == 0
   proved require sensors.level_ml >= sensing_level_ml
-  claim (old self).may_become(self, sensors)
+  claim (old self).may_react_with(self, sensors)
 
   soaked_ml = SoakedMl(@soaked_ml(sensors))
   @load_grams = soaked_ml * 100 / typical_absorbency
@@ -309,8 +298,9 @@ fn Cycle.fit_to_load(edit self, sensors: Sensors) {
 }
 
 fn Cycle.check_suds(edit self, sensors: Sensors) {
-  proved require @schedule.stage is :rinse and @schedule.left == 0
-  claim (old self).may_become(self, sensors)
+  proved require @is_on_track() and @schedule.stage is :rinse and @schedule.left == 0
+  proved require not @schedule.upcoming.has(:rinse)
+  claim (old self).may_react_with(self, sensors)
 
   if sensors.suds_ppm <= max_clean_suds_ppm { return }
   if @extra_rinses >= max_extra_rinses { return @stop_early(:faulted(:too_sudsy)) }
@@ -319,10 +309,10 @@ fn Cycle.check_suds(edit self, sensors: Sensors) {
 }
 
 fn Cycle.choose_spin(edit self, sensors: Sensors) {
-  proved require @schedule.stage is :balance and @schedule.upcoming == [:spin, :stop]
-  proved require @schedule.left == 0
-  claim (old self).may_become(self, sensors)
+  proved require @is_on_track() and @schedule.stage is :balance and @schedule.left == 0
+  claim (old self).may_react_with(self, sensors)
 
+  prove @schedule.upcoming == [:spin, :stop]
   wanted = @schedule.recipe.program.rpm
   match balance.decide(sensors.imbalance_grams, wanted, @retumbles) {
     :spin(rpm) => {
@@ -342,8 +332,8 @@ fn Cycle.choose_spin(edit self, sensors: Sensors) {
 
 // Garments dry at different rates, so a spin can get worse as it goes. It's then slowed for good.
 fn Cycle.follow_imbalance(edit self, sensors: Sensors) {
-  proved require @schedule.stage is :spin
-  claim (old self).may_become(self, sensors)
+  proved require @is_on_track() and @schedule.stage is :spin
+  claim (old self).may_react_with(self, sensors)
 
   allowed = allowed_rpm(sensors.imbalance_grams)
   if allowed == clinging_rpm {

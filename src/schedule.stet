@@ -36,7 +36,11 @@ pub Schedule is Bytes
 
 // Every stage is in its place, and sensing only ever comes first.
 pub spec fn Schedule.is_in_order(self) -> Bool {
-  @stage.may_precede(@upcoming.size) and every i in 0..@upcoming.size {
+  @stage.may_precede(@upcoming.size) and @is_rest_in_order()
+}
+
+pub spec fn Schedule.is_rest_in_order(self) -> Bool {
+  every i in 0..@upcoming.size {
     @upcoming[i] is not :sense and @upcoming[i].may_precede(@upcoming.size - 1 - i)
   }
 }

@@ -2,7 +2,7 @@
 import bytes { Bytes }
 import ./cycle { Cycle, max_cycle_seconds }
 import ./hardware {
-  braking_seconds, Condition, Hardware, motor_rpm_per_second, Outputs, Part, sill_ml,
+  braking_seconds, Condition, Hardware, motor_rpm_per_second, Outputs, Part, Sensors, sill_ml,
 }
 import ./laundry { Garment }
 import ./name { Name }
@@ -146,14 +146,9 @@ pub fn Washer.tick(edit self) -> Run? {
           + receipt.cycle.schedule.delays.values().sum()
   }
 
-  // No delay moves, and no fault is named, without cause.
+  // No delay moves and no fault is named without cause, and no such cause is ignored.
   claim if old @run is some(before) and (result else @run) is some(after) {
-    if @hardware.has_power {
-      before.cycle.may_lead_to(after.cycle, @hardware.sensors())
-    } else {
-      after.cycle.outcome == before.cycle.outcome
-        and after.cycle.schedule.has_added(before.cycle.schedule, :power_cut, 1)
-    }
+    has_cause(before.cycle, after.cycle, @hardware.has_power, @hardware.sensors())
   }
 
   // The laundry is handed back, drained, after every cycle that doesn't say why it can't be.
@@ -175,8 +170,31 @@ pub fn Washer.tick(edit self) -> Run? {
   receipt
 }
 
+spec fn has_cause(before: Cycle, after: Cycle, has_power: Bool, sensors: Sensors) -> Bool {
+  opaque
+  if has_power { return before.may_lead_to(after, sensors) }
+  after.outcome == before.outcome and after.schedule.has_added(before.schedule, :power_cut, 1)
+}
+
 fn run_second(edit hardware: Hardware, edit run: Run) {
   proved require run.cycle.is_on_track() and run.cycle.schedule.left > 0
+  proved require hardware.door is :locked and keeps_pace(hardware, run.cycle)
+  claim run.cycle.is_on_track() and keeps_pace(hardware, run.cycle)
+  claim has_cause(old run.cycle, run.cycle, hardware.has_power, hardware.sensors())
+  claim run.used.water_ml - old run.used.water_ml
+    == hardware.tub.metered_ml - old hardware.tub.metered_ml
+  claim run.used.energy_joules - old run.used.energy_joules
+    == hardware.metered_joules - old hardware.metered_joules
+  claim run.cycle.powered_seconds
+    == old run.cycle.powered_seconds + if hardware.has_power { 1 } else { 0 }
+  claim run.cycle.schedule.elapsed == old run.cycle.schedule.elapsed + 1
+  claim run.cycle.schedule.quoted == old run.cycle.schedule.quoted
+  claim if run.cycle.schedule.left == 0 {
+    run.cycle.schedule.upcoming.is_empty()
+      and hardware.has_power
+      and hardware.rpm == 0
+      and (hardware.tub.level_ml == 0 or run.cycle.outcome is :faulted(:drain_failed))
+  }
 
   before = read_meters(hardware)
   hardware.run_second(run.cycle.outputs(hardware.sensors()))

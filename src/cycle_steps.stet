@@ -1,0 +1,74 @@
+// The terms that cycle.stet's claims use, for what holds between its steps and partway through one.
+part of cycle
+
+// This holds between one step and the next, and until the controller reacts to a second.
+pub spec fn Cycle.is_on_track(self) -> Bool {
+  @schedule.is_in_order()
+    and (@outcome is :finished or @schedule.stage is :stop)
+    and (@schedule.stage is not :sense or @load_grams is none)
+    and (@schedule.stage is not :spin or @spin_rpm is not none)
+    and (@schedule.stage is not :stop or @has_time_to_brake())
+    and @checkpoint.spent <= @schedule.spent
+}
+
+// The last stage is never cut so short that the drum could still be turning when it ends.
+spec fn Cycle.has_time_to_brake(self) -> Bool {
+  @schedule.spent + @schedule.left >= braking_seconds
+    and (@checkpoint.spent == 0 or @checkpoint.spent >= braking_seconds)
+}
+
+// This holds once it has reacted: if the stage is over, the next one is ready to begin.
+spec fn Cycle.has_decided(self) -> Bool {
+  if @schedule.left > 0 or @schedule.upcoming.is_empty() { return @is_on_track() }
+  @schedule.is_rest_in_order()
+    and (@outcome is :finished or @schedule.upcoming[0] is :stop)
+    and (@schedule.upcoming[0] is not :spin or @spin_rpm is not none)
+}
+
+// Whether a second with power, which ends with these sensors, may lead to `after`.
+pub spec fn Cycle.may_lead_to(self, after: Cycle, sensors: Sensors) -> Bool {
+  @situation(sensors, is_time_up: @schedule.left == 1).allows(after.report())
+}
+
+// The same for just the reaction, which comes after the second has been spent, and before the next
+// stage begins.
+spec fn Cycle.may_react_with(self, after: Cycle, sensors: Sensors) -> Bool {
+  @situation(sensors, is_time_up: @schedule.left == 0).allows(after.report())
+    and after.has_decided()
+    and after.schedule.stage == @schedule.stage
+    and after.schedule.spent == @schedule.spent
+    and after.schedule.elapsed == @schedule.elapsed
+    and if after.schedule.stage is :stop and after.schedule.left == 0 {
+      sensors.level_ml == 0 or after.outcome is :faulted(:drain_failed)
+    }
+}
+
+spec fn Cycle.is_overloaded(self, sensors: Sensors) -> Bool {
+  @schedule.stage is :sense and @exact_soaked_ml(sensors) > max_soaked_ml
+}
+
+spec fn Cycle.exact_soaked_ml(self, sensors: Sensors) -> Int {
+  sensors.metered_ml - sensors.level_ml - @unseen_at_start_ml
+}
+
+spec fn Cycle.situation(self, sensors: Sensors, is_time_up: Bool) -> Situation {
+  Situation {
+    stage: @schedule.stage,
+    is_time_up,
+    is_last_rinse: @schedule.stage is :rinse and not @schedule.upcoming.has(:rinse),
+    recipe: @schedule.recipe,
+    soaked_ml: @exact_soaked_ml(sensors),
+    sensors,
+    before: @report(),
+  }
+}
+
+spec fn Cycle.report(self) -> Report {
+  Report {
+    outcome: @outcome,
+    delays: @schedule.delays,
+    retumbles: @retumbles,
+    extra_rinses: @extra_rinses,
+    spin_rpm: @spin_rpm,
+  }
+}
