@@ -100,7 +100,7 @@ pub type Cycle {
 pub Cycle is Bytes
 
 pub fn Cycle.new(program: Program, sensors: Sensors) -> Cycle {
-  claim result.is_on_track()
+  claim result.is_on_track() and result.outcome is :finished and result.schedule.delays.is_empty()
 
   var cycle = Cycle { schedule: Schedule.new(program), unseen_at_start_ml: unseen_ml(sensors) }
   cycle.take_checkpoint(sensors)
@@ -188,7 +188,7 @@ fn Cycle.move_on_if_due(edit self, sensors: Sensors) {
 // In the last stage it's too late to cancel, since there's nothing left to skip.
 pub fn Cycle.cancel(edit self, sensors: Sensors) {
   proved require @is_on_track() and @schedule.left > 0
-  claim @is_on_track()
+  claim @is_on_track() and @follows_cancel_of(old self)
 
   if @schedule.stage is :stop { return }
   @stop_early(:canceled)
@@ -199,7 +199,7 @@ pub fn Cycle.cancel(edit self, sensors: Sensors) {
 // start over from a new measurement.
 pub fn Cycle.lose_power(edit self, sensors: Sensors) {
   proved require @is_on_track() and @schedule.left > 0
-  claim @is_on_track()
+  claim @is_on_track() and @follows_cut_in(old self)
 
   if @schedule.stage is not :balance | :spin { return }
   if @restarts >= max_restarts {

@@ -43,6 +43,36 @@ spec fn Cycle.may_react_with(self, after: Cycle, sensors: Sensors) -> Bool {
     }
 }
 
+// A cancel skips to the last stage, unless that has begun.
+pub spec fn Cycle.follows_cancel_of(self, before: Cycle) -> Bool {
+  if before.schedule.stage is :stop { return identical(self, before) }
+  @has_just_stopped(before, :canceled)
+}
+
+// A power cut in the balance or the spin starts over from a new balance, and the fourth such cut
+// stops the cycle. Any other stage just waits.
+pub spec fn Cycle.follows_cut_in(self, before: Cycle) -> Bool {
+  if before.schedule.stage is not :balance | :spin { return identical(self, before) }
+  if before.restarts == 3 { return @has_just_stopped(before, :faulted(:power_unsteady)) }
+  @restarts == before.restarts + 1
+    and @schedule.stage is :balance
+    and @schedule.left == 30
+    and @has_only_moved(before, :power_cut)
+}
+
+spec fn Cycle.has_just_stopped(self, before: Cycle, outcome: Outcome) -> Bool {
+  @outcome == outcome
+    and @schedule.stage is :stop
+    and @schedule.spent == 0
+    and @has_only_moved(before, :stopped_early)
+}
+
+spec fn Cycle.has_only_moved(self, before: Cycle, reason: Reason) -> Bool {
+  every other: Reason {
+    other == reason or @schedule.delay(other) == before.schedule.delay(other)
+  }
+}
+
 spec fn Cycle.is_overloaded(self, sensors: Sensors) -> Bool {
   @schedule.stage is :sense and @exact_soaked_ml(sensors) > max_soaked_ml
 }

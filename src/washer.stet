@@ -61,6 +61,10 @@ pub type Washer {
         and after.cycle.powered_seconds >= before.cycle.powered_seconds
     }
   }
+  // Each of these four claims what it does to a cycle, and nothing else touches one.
+  claim every method except [start, cancel, set_power, tick] {
+    identical(@run, old @run) and @hardware.has_power == old @hardware.has_power
+  }
 
 pub Washer is Bytes
 
@@ -93,8 +97,15 @@ pub fn Washer.set_condition(edit self, part: Part, condition: Condition) {
 
 // Returns the new run's id.
 pub fn Washer.start(edit self, take order: Order) -> Int {
+  claim succeeds == (old @run is none and @hardware.has_power and old @hardware.door is not :open)
   claim if succeeds {
-    @run is some(run) and run.id == result and run.order == old order
+    @run is some(run)
+      and run.id == result
+      and run.order == old order
+      and run.cycle.schedule.delays.is_empty()
+      and run.cycle.outcome is :finished
+  } else {
+    identical(self, old self)
   }
 
   if @run is not none { fail Refusal.busy }
@@ -107,12 +118,34 @@ pub fn Washer.start(edit self, take order: Order) -> Int {
 }
 
 pub fn Washer.cancel(edit self) {
+  claim succeeds == (@hardware.has_power and @run is not none)
+  claim if old @run is some(before) {
+    @run is some(after)
+      and if succeeds {
+        after.cycle.follows_cancel_of(before.cycle)
+      } else {
+        identical(after, before)
+      }
+  }
+
   if not @hardware.has_power { fail Refusal.no_power }
   edit run = @run else fail Refusal.not_running
   run.cycle.cancel(@hardware.sensors())
 }
 
 pub fn Washer.set_power(edit self, is_on: Bool) {
+  claim @hardware.has_power == is_on
+
+  // It's only a cut if the power was on.
+  claim if old @run is some(before) {
+    @run is some(after)
+      and if old @hardware.has_power and not is_on {
+        after.cycle.follows_cut_in(before.cycle)
+      } else {
+        identical(after, before)
+      }
+  }
+
   is_cut = @hardware.has_power and not is_on
   @hardware.set_power(is_on)
   if edit @run is some(run) {
