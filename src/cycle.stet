@@ -5,6 +5,7 @@ part cycle_steps
 import bytes { Bytes }
 import ./balance
 import ./causes { Report, Situation }
+import ./counters { max_amount, max_count }
 import ./hardware { braking_seconds, Outputs, Sensors }
 import ./program {
   average_soaked_ml, max_soaked_ml, Program, Recipe, sensing_level_ml, SoakedMl, Stage,
@@ -111,9 +112,14 @@ pub fn Cycle.new(program: Program, sensors: Sensors) -> Cycle {
 fn unseen_ml(sensors: Sensors) -> Int { sensors.metered_ml - sensors.level_ml }
 
 // This is only right while the load is being sensed, before anything is pumped out.
-fn Cycle.soaked_ml(self, sensors: Sensors) -> Int { unseen_ml(sensors) - @unseen_at_start_ml }
+inline fn Cycle.soaked_ml(self, sensors: Sensors) -> Int {
+  unseen_ml(sensors) - @unseen_at_start_ml
+}
 
 pub fn Cycle.outputs(self, sensors: Sensors) -> Outputs {
+  proved require @is_on_track()
+  claim never panics
+
   recipe = @schedule.recipe
   match @schedule.stage {
     :sense => Outputs { rpm: tumbling_rpm, inlet: sensors.level_ml < sensing_level_ml }
@@ -130,6 +136,8 @@ pub fn Cycle.outputs(self, sensors: Sensors) -> Outputs {
 // Accounts for a second that has just been run. The cycle is over once no time remains.
 pub fn Cycle.review(edit self, sensors: Sensors) {
   proved require @is_on_track() and @schedule.left > 0
+  proved require @can_read(sensors) and @schedule.elapsed < max_count
+  claim never panics except [counters.are_full]
   claim @is_on_track()
   claim (old self).may_lead_to(self, sensors)
   claim @powered_seconds == old @powered_seconds + 1
@@ -155,6 +163,8 @@ pub fn Cycle.review(edit self, sensors: Sensors) {
 
 fn Cycle.react(edit self, sensors: Sensors) {
   proved require @is_on_track() and @checkpoint.spent < @schedule.spent
+  proved require @can_read(sensors)
+  claim never panics except [counters.are_full]
   claim (old self).may_react_with(self, sensors)
 
   if @schedule.stage is :sense and @soaked_ml(sensors) > max_soaked_ml {
@@ -168,7 +178,7 @@ fn Cycle.react(edit self, sensors: Sensors) {
   }
 }
 
-fn Cycle.move_on_if_due(edit self, sensors: Sensors) {
+inline fn Cycle.move_on_if_due(edit self, sensors: Sensors) {
   proved require @has_decided()
   claim @is_on_track() and identical(@report(), (old self).report())
   claim @schedule.elapsed == old @schedule.elapsed
@@ -216,12 +226,17 @@ pub fn Cycle.lose_power(edit self, sensors: Sensors) {
   @move_on_if_due(sensors)
 }
 
-pub fn Cycle.wait_for_power(edit self) { @schedule.lose_second(:power_cut) }
+pub fn Cycle.wait_for_power(edit self) {
+  proved require @schedule.elapsed < max_count
+  claim never panics except [counters.are_full]
+
+  @schedule.lose_second(:power_cut)
+}
 
 // ## Filling, heating and draining
 
 // The job that this stage has to get done, if it has one, and how far it is from that.
-fn Cycle.shortfall(self, sensors: Sensors) -> (Job, Int)? {
+inline fn Cycle.shortfall(self, sensors: Sensors) -> (Job, Int)? {
   recipe = @schedule.recipe
   match @schedule.stage {
     // There's no telling how much more the laundry will take, so suppose the most.
@@ -236,13 +251,15 @@ fn Cycle.shortfall(self, sensors: Sensors) -> (Job, Int)? {
   }
 }
 
-fn Cycle.take_checkpoint(edit self, sensors: Sensors) {
+inline fn Cycle.take_checkpoint(edit self, sensors: Sensors) {
   @checkpoint = Checkpoint { spent: @schedule.spent, gap: @shortfall(sensors)?.1 else 0 }
 }
 
 fn Cycle.follow_job(edit self, job: Job, gap: Int, sensors: Sensors) {
   proved require @is_on_track() and not @is_overloaded(sensors)
   proved require @shortfall(sensors) == some((job, gap)) and @checkpoint.spent < @schedule.spent
+  proved require @can_read(sensors)
+  claim never panics except [counters.are_full]
   claim (old self).may_react_with(self, sensors)
 
   // A stage that was extended ends as soon as its job is done, and gives back the rest.
@@ -252,8 +269,8 @@ fn Cycle.follow_job(edit self, job: Job, gap: Int, sensors: Sensors) {
   if gap <= 0 { return @complete_stage(sensors) }
 
   // Rather than show a time that stands still, work out a new one from the pace so far.
+  if gap >= @checkpoint.gap or @schedule.slack() == 0 { return @stop_early(:faulted(job.fault)) }
   progress = @checkpoint.gap - gap
-  if progress <= 0 or @schedule.slack() == 0 { return @stop_early(:faulted(job.fault)) }
   needed = (gap * (@schedule.spent - @checkpoint.spent)).ceil_div(progress)
   @schedule.extend_stage(job.delay, min(needed, @schedule.slack()))
   @take_checkpoint(sensors)
@@ -265,6 +282,8 @@ fn Cycle.complete_stage(edit self, sensors: Sensors) {
   proved require @is_on_track() and not @is_overloaded(sensors)
   proved require @schedule.left == 0 and @schedule.stage is not :spin
   proved require not @situation(sensors, is_time_up: true).is_job_undone()
+  proved require @can_read(sensors)
+  claim never panics except [counters.are_full]
   claim (old self).may_react_with(self, sensors)
 
   match @schedule.stage {
@@ -279,6 +298,8 @@ fn Cycle.fit_to_load(edit self, sensors: Sensors) {
   proved require @is_on_track() and not @is_overloaded(sensors)
   proved require @schedule.stage is :sense and @schedule.left == 0
   proved require sensors.level_ml >= sensing_level_ml
+  proved require @can_read(sensors)
+  claim never panics except [counters.are_full]
   claim (old self).may_react_with(self, sensors)
 
   soaked_ml = SoakedMl(@soaked_ml(sensors))

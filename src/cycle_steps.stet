@@ -73,12 +73,22 @@ spec fn Cycle.has_only_moved(self, before: Cycle, reason: Reason) -> Bool {
   }
 }
 
-spec fn Cycle.is_overloaded(self, sensors: Sensors) -> Bool {
-  @schedule.stage is :sense and @exact_soaked_ml(sensors) > max_soaked_ml
+// These readings are ones that the controller's arithmetic can take.
+pub spec fn Cycle.can_read(self, sensors: Sensors) -> Bool {
+  sensors.level_ml <= sensors.metered_ml <= 2 * max_amount
+    and sensors.millicelsius >= 0
+    and if @schedule.stage is :sense {
+      0 <= @exact_soaked_ml(sensors.metered_ml, sensors.level_ml) <= 2 * max_amount
+    }
 }
 
-spec fn Cycle.exact_soaked_ml(self, sensors: Sensors) -> Int {
-  sensors.metered_ml - sensors.level_ml - @unseen_at_start_ml
+spec fn Cycle.is_overloaded(self, sensors: Sensors) -> Bool {
+  @schedule.stage is :sense
+    and @exact_soaked_ml(sensors.metered_ml, sensors.level_ml) > max_soaked_ml
+}
+
+pub spec fn Cycle.exact_soaked_ml(self, metered_ml: Int, level_ml: Int) -> Int {
+  metered_ml - level_ml - @unseen_at_start_ml
 }
 
 spec fn Cycle.situation(self, sensors: Sensors, is_time_up: Bool) -> Situation {
@@ -87,7 +97,7 @@ spec fn Cycle.situation(self, sensors: Sensors, is_time_up: Bool) -> Situation {
     is_time_up,
     is_last_rinse: @schedule.stage is :rinse and not @schedule.upcoming.has(:rinse),
     recipe: @schedule.recipe,
-    soaked_ml: @exact_soaked_ml(sensors),
+    soaked_ml: @exact_soaked_ml(sensors.metered_ml, sensors.level_ml),
     sensors,
     before: @report(),
   }

@@ -1,6 +1,7 @@
 // The machine's body: its door, drum, valves and meters. A controller only sees it through Sensors
 // and drives it through Outputs. The interlocks are here, so they hold whatever a controller asks.
 import bytes { Bytes }
+import ./counters { max_count }
 import ./laundry { Garment, Laundry }
 import ./refusal { Refusal }
 import ./speed { allowed_rpm, clinging_rpm, max_rpm, Rpm, tumbling_rpm }
@@ -91,6 +92,10 @@ pub fn Hardware.sensors(self) -> Sensors {
   }
 }
 
+pub fn Hardware.has_room_to_count(self) -> Bool {
+  @tub.has_room_to_count() and @metered_joules < max_count and @times_clung < max_count
+}
+
 // ## The door
 
 pub fn Hardware.open_door(edit self) {
@@ -154,6 +159,10 @@ pub fn Hardware.set_condition(edit self, part: Part, condition: Condition) {
 
 // Lets one second pass. The outputs only take effect with the power on and the door locked.
 pub fn Hardware.run_second(edit self, requested: Outputs) {
+  proved require @has_room_to_count()
+  claim never panics
+  claim terminates
+
   // The measurement that limits the speed is of the laundry as it is now, and is never stale.
   claim @imbalance_grams == @laundry.imbalance_grams(@tub.soaked_ml)
 

@@ -1,6 +1,7 @@
 // The stages that a cycle has left, and its finish time. Every method that moves the finish time
 // has to be given a reason.
 import bytes { Bytes }
+import ./counters { max_count }
 import ./program { Program, Recipe, Stage }
 
 pub type Reason =
@@ -71,6 +72,8 @@ pub fn Schedule.slack(self) -> Seconds { @stage.max_seconds - @spent - @left }
 
 pub fn Schedule.spend_second(edit self) {
   require @left > 0
+  proved require @elapsed < max_count
+  claim never panics
 
   @left -= 1
   @spent += 1
@@ -96,6 +99,8 @@ pub spec fn Schedule.has_added(self, before: Schedule, reason: Reason, seconds: 
 
 // A second passes, and the cycle gets no further.
 pub fn Schedule.lose_second(edit self, reason: Reason) {
+  proved require @elapsed < max_count
+  claim never panics except [counters.are_full]
   claim @has_added(old self, reason, 1)
 
   @elapsed += 1
@@ -142,5 +147,5 @@ pub fn Schedule.change_recipe(edit self, reason: Reason, recipe: Recipe) {
 }
 
 fn add_delay(edit delays: Map<Reason, Int>, reason: Reason, seconds: Int) {
-  delays[reason] = (delays.get(reason) else 0) + seconds
+  delays[reason] = (delays.get(reason) else 0).checked_add(seconds) else counters.are_full()
 }

@@ -1,6 +1,7 @@
 // The water in the machine, with the heat and the detergent that it carries. Both are mixed evenly
 // through all of it, so a laundry load that holds more water also holds on to more soap.
 import bytes { Bytes }
+import ./counters { max_amount }
 
 pub const tap_millicelsius = 15_000
 
@@ -23,6 +24,10 @@ pub type Tub {
 pub Tub is Bytes
 
 pub fn Tub.empty() -> Tub { Tub {} }
+
+pub fn Tub.has_room_to_count(self) -> Bool {
+  @metered_ml < max_amount and @heat_joules < max_amount and @soap_microliters < max_amount
+}
 
 fn Tub.water_ml(self) -> Amount { @level_ml + @soaked_ml }
 

@@ -1,5 +1,6 @@
 // The whole machine: its body, the cycle that's running in it, and the simulated clock.
 import bytes { Bytes }
+import ./counters { max_count }
 import ./cycle { Cycle, max_cycle_seconds }
 import ./hardware {
   braking_seconds, Condition, Hardware, motor_rpm_per_second, Outputs, Part, Sensors, sill_ml,
@@ -9,6 +10,7 @@ import ./name { Name }
 import ./program { Program }
 import ./refusal { Refusal }
 import ./schedule { Seconds }
+import ./speed { tumbling_rpm }
 
 // This is all that the drawer holds.
 pub type DetergentMl = Int where 0 <= it <= 500
@@ -38,6 +40,9 @@ pub type Washer {
   // **The meters** show exactly what's on the receipts, plus what the running cycle has used.
   claim @hardware.tub.metered_ml - @charged.water_ml == (@run?.used.water_ml else 0)
   claim @hardware.metered_joules - @charged.energy_joules == (@run?.used.energy_joules else 0)
+  // Nobody is ever owed water or energy.
+  claim 0 <= @charged.water_ml <= @hardware.tub.metered_ml
+  claim 0 <= @charged.energy_joules <= @hardware.metered_joules
   // **A running cycle** always has time left, and is short of the limit. Its clock is the washer's,
   // and its door is locked.
   claim if @run is some(run) {
@@ -68,10 +73,16 @@ pub type Washer {
 
 pub Washer is Bytes
 
-// The body is where the controller supposes it to be: in the last stage, it has been braking.
+// The body is where the controller supposes it to be.
 spec fn keeps_pace(hardware: Hardware, cycle: Cycle) -> Bool {
-  if cycle.schedule.stage is :stop {
-    hardware.rpm <= max(braking_seconds - cycle.schedule.spent, 0) * motor_rpm_per_second
+  match cycle.schedule.stage {
+    // Nothing has been wrung out or pumped away yet.
+    :sense => hardware.rpm <= tumbling_rpm
+      and 0
+        <= cycle.exact_soaked_ml(hardware.tub.metered_ml, hardware.tub.level_ml)
+        <= hardware.tub.soaked_ml
+    :stop => hardware.rpm <= max(braking_seconds - cycle.schedule.spent, 0) * motor_rpm_per_second
+    else => true
   }
 }
 
@@ -155,6 +166,10 @@ pub fn Washer.set_power(edit self, is_on: Bool) {
 
 // Lets one second pass, and returns the run if that ended it.
 pub fn Washer.tick(edit self) -> Run? {
+  // A step that panicked or hung would do so again each time, with the door still locked.
+  claim never panics except [counters.are_full]
+  claim terminates
+
   // Nothing is charged without a receipt, and the receipt goes to whoever started the cycle.
   claim @charged
     == if result is some(receipt) { old @charged.plus(receipt.used) } else { old @charged }
@@ -189,6 +204,7 @@ pub fn Washer.tick(edit self) -> Run? {
     @hardware.door is :closed and @hardware.tub.level_ml == 0
   }
 
+  if @now >= max_count or not @hardware.has_room_to_count() { counters.are_full() }
   @now += 1
   if edit @run is some(run) {
     run_second(edit @hardware, edit run)
@@ -212,6 +228,12 @@ spec fn has_cause(before: Cycle, after: Cycle, has_power: Bool, sensors: Sensors
 fn run_second(edit hardware: Hardware, edit run: Run) {
   proved require run.cycle.is_on_track() and run.cycle.schedule.left > 0
   proved require hardware.door is :locked and keeps_pace(hardware, run.cycle)
+  proved require hardware.has_room_to_count() and run.cycle.schedule.elapsed < max_count
+  proved require 0 <= run.used.water_ml <= hardware.tub.metered_ml
+  proved require 0 <= run.used.energy_joules <= hardware.metered_joules
+  claim never panics except [counters.are_full]
+  claim run.used.water_ml >= old run.used.water_ml
+    and run.used.energy_joules >= old run.used.energy_joules
   claim run.cycle.is_on_track() and keeps_pace(hardware, run.cycle)
   claim has_cause(old run.cycle, run.cycle, hardware.has_power, hardware.sensors())
   claim run.used.water_ml - old run.used.water_ml
