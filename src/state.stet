@@ -24,34 +24,73 @@ pub const database = saved_state.Database<State>.new()
 
 pub fn State.new() -> State { State {} }
 
+// **Each tab** is the sum of its roommate's receipts, and the receipts are all that was charged.
+spec fn State.adds_up(self) -> Bool {
+  @receipts.sum(receipt => receipt.used.water_ml) == @washer.charged.water_ml
+    and @receipts.sum(receipt => receipt.used.energy_joules) == @washer.charged.energy_joules
+    and @tabs_add_up()
+}
+
+spec fn State.tabs_add_up(self) -> Bool {
+  every name: Name {
+    spec tab = @tabs.row(name) else Tab {}
+    tab.cycles == @receipts.sum(run => if run.order.roommate == name { 1 } else { 0 })
+      and tab.used.water_ml
+        == @receipts.sum(run => if run.order.roommate == name { run.used.water_ml } else { 0 })
+      and tab.used.energy_joules
+        == @receipts.sum(run => if run.order.roommate == name { run.used.energy_joules } else { 0 })
+  }
+}
+
+pub proof fn new_state_adds_up() { claim State.new().adds_up() }
+
 pub State is saved_state.Stored {
   // This runs after every change, and nothing is saved if a rule is broken.
   fn rules(before: State, after: State, edit tx: saved_state.Tx) {
     receipts_are_fixed = after.receipts.all_old_rows(before.receipts, _ => false)
-    tx.guard_rule("a receipt is never changed or removed", receipts_are_fixed)
+    kept_fixed = tx.keeps_rule("a receipt is never changed or removed", receipts_are_fixed)
+    proved require kept_fixed
 
     adds_up = totals_agree(before, after, used => used.water_ml)
       and totals_agree(before, after, used => used.energy_joules)
     tx.guard_rule("the meters, the receipts and each roommate's tab agree", adds_up)
+
+    counts_agree = tabs_match(before, after, _ => 1, tab => tab.cycles)
+    tx.guard_rule("each tab counts its roommate's receipts", counts_agree)
+
+    if not tx.skips_proof {
+      proved require if before.adds_up() { after.adds_up() }
+    }
   }
 }
 
 fn totals_agree(before: State, after: State, amount: pure fn(Usage) -> Int) -> Bool {
   newly_charged = amount(after.washer.charged) - amount(before.washer.charged)
   after.receipts.total_change(before.receipts, receipt => amount(receipt.used)) == newly_charged
-    and after.receipts.totals_match(
-      before.receipts,
-      key: receipt => receipt.order.roommate,
-      amount: receipt => amount(receipt.used),
-      totals: after.tabs,
-      totals_before: before.tabs,
-      total: tab => amount(tab.used),
-    )
+    and tabs_match(before, after, receipt => amount(receipt.used), tab => amount(tab.used))
+}
+
+fn tabs_match(
+  before: State,
+  after: State,
+  amount: pure fn(Run) -> Int,
+  total: pure fn(Tab) -> Int,
+) -> Bool {
+  after.receipts.totals_match(
+    before.receipts,
+    key: receipt => receipt.order.roommate,
+    amount: amount,
+    totals: after.tabs,
+    totals_before: before.tabs,
+    total: total,
+  )
 }
 
 // Returns the new run's id. Room for its receipt and its tab is found now, so that it can always
 // end.
 pub fn State.start(edit self, take order: Order) -> Int {
+  claim if (old self).adds_up() { @adds_up() }
+
   if @receipts.size() >= max_receipts { fail Refusal.records_full }
   if not @tabs.has(order.roommate) {
     if @tabs.size() >= max_roommates { fail Refusal.records_full }
@@ -62,14 +101,23 @@ pub fn State.start(edit self, take order: Order) -> Int {
 }
 
 pub fn State.advance(edit self, seconds: Seconds) {
+  claim if (old self).adds_up() { @adds_up() }
+
   for _ in 0..seconds {
+    invariant if (old self).adds_up() { @adds_up() }
+
     if @washer.tick() is some(receipt) { @file(receipt) }
   }
 }
 
 fn State.file(edit self, take receipt: Run) {
-  edit tab = @tabs.get_to_edit(receipt.order.roommate) else panic("`start` opens a tab")
-  tab.cycles += 1
-  tab.used = tab.used.plus(receipt.used)
+  claim if (old self).tabs_add_up() { @tabs_add_up() }
+
+  tab = @tabs.get(receipt.order.roommate) else panic("`start` opens a tab")
+  @tabs.put(receipt.order.roommate, Tab {
+    cycles: tab.cycles + 1,
+    used: tab.used.plus(receipt.used),
+  })
+
   @receipts.insert(receipt.id, receipt)
 }

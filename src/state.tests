@@ -37,6 +37,17 @@ test "a charge can't move from one tab to another" {
   })
 }
 
+test "a tab's count of cycles only moves with its receipts" {
+  expect not is_allowed(state => {
+    _ = state.tabs.update("bo", tab => { tab.cycles += 1 })
+  })
+
+  expect not is_allowed(state => {
+    state.advance(3_600)
+    _ = state.tabs.update("ann", tab => { tab.cycles -= 1 })
+  })
+}
+
 test "a receipt can't be changed" {
   expect not is_allowed(state => {
     _ = state.receipts.update(1, receipt => { receipt.started_at += 1 })
