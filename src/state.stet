@@ -1,6 +1,7 @@
 // The stored data, and the rules that every change to it has to follow.
 import server/saved_state
 import server/store
+import ./counters
 import ./name { Name }
 import ./refusal { Refusal }
 import ./schedule { Seconds }
@@ -42,7 +43,36 @@ spec fn State.tabs_add_up(self) -> Bool {
   }
 }
 
-pub proof fn new_state_adds_up() { claim State.new().adds_up() }
+// **Every cycle that has ended has its receipt,** and there's a place for the running cycle's. If
+// there weren't, its last second could never be saved.
+spec fn State.is_all_filed(self) -> Bool {
+  spec ended = @washer.runs_started - if @washer.run is none { 0 } else { 1 }
+  @receipts.size() == ended
+    and @washer.runs_started <= max_receipts
+    and (every id: Int {
+      @receipts.row(id)?.id == if 1 <= id <= ended { some(id) } else { none }
+    })
+    and (if @washer.run is some(run) { @tabs.row(run.order.roommate) is not none })
+    and every name: Name {
+      if @tabs.row(name) is some(tab) {
+        tab.cycles <= ended
+          and 0 <= tab.used.water_ml <= @washer.charged.water_ml
+          and 0 <= tab.used.energy_joules <= @washer.charged.energy_joules
+      }
+    }
+}
+
+pub proof fn new_state_is_sound() { claim State.new().adds_up() and State.new().is_all_filed() }
+
+// So time can always be made to pass. Only the prover calls this, since `advance` itself can't
+// require what's true of every saved State.
+pub fn time_can_pass(edit state: State, seconds: Seconds) {
+  proved require state.is_all_filed()
+  claim never panics except [counters.are_full]
+  claim terminates
+
+  state.advance(seconds)
+}
 
 pub State is saved_state.Stored {
   // This runs after every change, and nothing is saved if a rule is broken.
@@ -60,6 +90,7 @@ pub State is saved_state.Stored {
 
     if not tx.skips_proof {
       proved require if before.adds_up() { after.adds_up() }
+      proved require if before.is_all_filed() { after.is_all_filed() }
     }
   }
 }
@@ -90,6 +121,7 @@ fn tabs_match(
 // end.
 pub fn State.start(edit self, take order: Order) -> Int {
   claim if (old self).adds_up() { @adds_up() }
+  claim if (old self).is_all_filed() { @is_all_filed() }
 
   if @receipts.size() >= max_receipts { fail Refusal.records_full }
   if not @tabs.has(order.roommate) {
@@ -100,17 +132,19 @@ pub fn State.start(edit self, take order: Order) -> Int {
   @washer.start(order)
 }
 
-pub fn State.advance(edit self, seconds: Seconds) {
+pub inline fn State.advance(edit self, seconds: Seconds) {
   claim if (old self).adds_up() { @adds_up() }
+  claim if (old self).is_all_filed() { @is_all_filed() }
 
   for _ in 0..seconds {
     invariant if (old self).adds_up() { @adds_up() }
+    invariant if (old self).is_all_filed() { @is_all_filed() }
 
     if @washer.tick() is some(receipt) { @file(receipt) }
   }
 }
 
-fn State.file(edit self, take receipt: Run) {
+inline fn State.file(edit self, take receipt: Run) {
   claim if (old self).tabs_add_up() { @tabs_add_up() }
 
   tab = @tabs.get(receipt.order.roommate) else panic("`start` opens a tab")

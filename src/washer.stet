@@ -35,7 +35,7 @@ pub type Washer {
   pub readonly hardware: Hardware = Hardware.new(),
   pub readonly run: Run? = none,
   pub readonly charged: Usage = Usage {},  // The total of the receipts that `tick` has returned.
-  runs_started: Int = 0,
+  pub readonly runs_started: Int = 0,
 }
   // **The meters** show exactly what's on the receipts, plus what the running cycle has used.
   claim @hardware.tub.metered_ml - @charged.water_ml == (@run?.used.water_ml else 0)
@@ -46,7 +46,8 @@ pub type Washer {
   // **A running cycle** always has time left, and is short of the limit. Its clock is the washer's,
   // and its door is locked.
   claim if @run is some(run) {
-    run.cycle.schedule.left > 0
+    run.id == @runs_started
+      and run.cycle.schedule.left > 0
       and run.cycle.powered_seconds < max_cycle_seconds
       and run.started_at == @now - run.cycle.schedule.elapsed
       and @hardware.door is :locked
