@@ -255,6 +255,28 @@ test "a pump that dies during the spin isn't reported as a finished wash" {
   expect washer.hardware.door is :locked
 }
 
+type Count = Int where 1 <= it <= 100
+type CancelTime = Int where 0 <= it <= 4_000
+
+test "a sound machine never blames a part, whatever dry laundry it's given" (
+  program: Program,
+  count: Count,
+  total_grams: Grams,
+  absorbency: Absorbency,
+  detergent_ml: DetergentMl,
+  cancel_at: CancelTime?,
+) {
+  set_time_limit(120s)
+  var washer = started(program, [(count, max(total_grams / count, 1), absorbency)], detergent_ml)
+  loop {
+    if washer.now == cancel_at { washer.cancel() }
+    receipt = washer.tick() else continue
+    expect receipt.reasons().all(reason => reason is not :slow_fill | :slow_heat | :slow_drain)
+    expect receipt.cycle.outcome is not :faulted(:fill_failed | :heat_failed | :drain_failed)
+    break
+  }
+}
+
 // ## Interruptions
 
 test "a canceled cycle stops the drum and drains before it unlocks" {
