@@ -5,7 +5,7 @@ import ./hardware { Hardware, Parts }
 import ./laundry { degrees_per_sector }
 import ./protocol { Query }
 import ./refusal { Refusal }
-import ./schedule { Schedule }
+import ./schedule { Reason, Schedule }
 import ./state { State }
 import ./washer { Run, Usage, Washer }
 
@@ -83,6 +83,16 @@ data CycleReply {
 CycleReply is Json { writes_null = true }
 
 fn describe_run(turn: Run) -> CycleReply {
+  // What's proved of the schedule and the meters is what the caller is told.
+  claim result.finish_at == result.quoted_finish_at + result.delays.values().sum()
+  claim result.quoted_finish_at == turn.started_at + turn.cycle.schedule.quoted
+  claim result.finish_at == turn.started_at + turn.cycle.schedule.elapsed + result.remaining_seconds
+  claim every reason: Reason {
+    (result.delays.get(reason.name) else 0) == turn.cycle.schedule.delay(reason)
+  }
+
+  claim result.roommate == turn.order.roommate and result.used == turn.used
+
   schedule = turn.cycle.schedule
   remaining = schedule.remaining()
   CycleReply {
@@ -114,8 +124,17 @@ fn outcome_name(outcome: Outcome) -> Text {
 }
 
 fn describe_delays(schedule: Schedule) -> Map<Text, Int> {
+  claim result.values().sum() == schedule.delays.values().sum()
+  claim every reason: Reason { (result.get(reason.name) else 0) == schedule.delay(reason) }
+
   var delays = Map<Text, Int>()
   for reason, seconds in schedule.delays {
+    invariant delays.values().sum() + _rest.entry_list().sum(entry => entry.value)
+      == schedule.delays.values().sum()
+    invariant every each: Reason {
+      (delays.get(each.name) else 0) == if _rest.has(each) { 0 } else { schedule.delay(each) }
+    }
+
     if seconds != 0 { delays[reason.name] = seconds }
   }
 
