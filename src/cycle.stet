@@ -91,6 +91,7 @@ pub type Cycle {
   claim 0
     <= @schedule.delay(:power_cut) - (@schedule.elapsed - @powered_seconds)
     <= @restarts * (Stage.balance.max_seconds + Stage.spin.max_seconds)
+  // So a stage that's started over never has less time than it had left.
   claim if @schedule.stage is :balance | :spin {
     @schedule.left <= @schedule.recipe.seconds(@schedule.stage)
   }
@@ -111,7 +112,8 @@ pub fn Cycle.new(program: Program, sensors: Sensors) -> Cycle {
 // The water that has been metered, but doesn't show in the level.
 fn unseen_ml(sensors: Sensors) -> Int { sensors.metered_ml - sensors.level_ml }
 
-// This is only right while the load is being sensed, before anything is pumped out.
+// This is only right while the load is being sensed, before anything is pumped out. Like the other
+// small helpers here, it's inline so that the proof that it can't overflow has its caller's facts.
 inline fn Cycle.soaked_ml(self, sensors: Sensors) -> Int {
   unseen_ml(sensors) - @unseen_at_start_ml
 }

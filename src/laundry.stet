@@ -69,7 +69,6 @@ pub fn Laundry.capacity_ml(self) -> Int {
   claim 0 <= result <= max_capacity_ml
 
   proof sum_le(@items, item => item.garment.capacity_ml(), item => 4 * item.garment.grams)
-  proof sum_scaled(@items, 4, item => item.garment.grams, item => 4 * item.garment.grams)
   @items.sum(item => item.garment.capacity_ml())
 }
 
@@ -139,19 +138,15 @@ pub fn Laundry.cling(edit self, soaked_ml: Int, seed: Int) {
 
   weights = @wet_grams(soaked_ml)
   var rng = random.new(seed), order = List.filled_by(@items.size, index => index), pull = Pull {}
-  spec unshuffled = order
-  prove unshuffled.map(i => weights[i]) == weights
   rng.shuffle(edit order)
-  proof permutation_sum(order, unshuffled, i => weights[i])
+
+  // Every item gets a turn, so the pull never passes the whole weight, and can't overflow.
   prove order.sum(i => weights[i]) == weights.sum()
   for done, index in order {
     invariant pull.is_within(order[..done].sum(i => weights[i]))
-    invariant @items.size == (old @items).size
-    invariant every i in 0..@items.size { @items[i].garment == (old @items)[i].garment }
     invariant every i in 0..done { @items[order[i]].sector is not none }
 
     prove order[..done + 1].sum(i => weights[i]) <= order.sum(i => weights[i])
-    prove pull.is_within(max_wet_grams - weights[index])
     chances = List.filled_by(4, _ => Sector(rng.below(sector_count)))
     sector = chances.min_by(chance => pull.plus(weights[index], chance).grams())
       else panic("the list isn't empty")

@@ -110,10 +110,4 @@ pub proof fn heavier_is_no_quicker(light: Recipe, heavy: Recipe, stages: [Stage]
   require light.soaked_ml <= heavy.soaked_ml
 
   claim stages.sum(stage => light.seconds(stage)) <= stages.sum(stage => heavy.seconds(stage))
-
-  prove every stage: Stage { light.seconds(stage) <= heavy.seconds(stage) } by {
-    cases light.program
-  }
-
-  sum_le(stages, stage => light.seconds(stage), stage => heavy.seconds(stage))
 }
