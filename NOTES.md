@@ -15,9 +15,11 @@ SPEC.md is a brief, so these were decided here. Each is the owner's to change.
 1. The door is never unlocked while the drum is turning or the water is above the sill, even during
    or after a power cut.
 2. The drum never spins faster than its measured imbalance allows.
-3. Every cycle ends: it finishes, it's canceled, or it stops with a named fault.
+3. Every cycle ends: it finishes, it's canceled, or it stops with a named fault. The door then
+   unlocks, unless the water couldn't be drained.
 4. The finish time never moves without a reason. It's always the time quoted at the start plus the
-   delays that are listed, and the cycle ends exactly when the time remaining reaches zero.
+   delays that are listed, and the cycle ends exactly when the time remaining reaches zero. A delay
+   or a fault is only named if its cause really happened.
 5. Every milliliter and joule on the meters is charged once, to the roommate whose cycle used it.
 6. What the server has confirmed is never lost, even if the server crashes.
 

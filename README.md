@@ -101,30 +101,64 @@ Mend the pump, and run `spin`.
 
 ## What's proved
 These are about the simulated machine, whatever is done to it.
-- The door is locked whenever the drum is turning or the water is above the sill, with or without
-  power. It's also locked for as long as a cycle runs.
-- The drum never turns faster than the measured imbalance allows, and that's measured afresh each
-  second. No spin that's allowed shakes it more than 1,200 g does at 1,000 rpm.
-- The decision after a balance never retumbles a load that's even enough, and only gives up when the
-  retumbles are used up and no spin is safe. That the cycle acts on it is only tested.
-- Every cycle ends within seven hours of having power. It does so with no time remaining, and at
-  exactly the quoted time plus the listed delays.
-- The meters equal what's on the receipts plus what the running cycle has used, and a receipt names
-  the roommate who started the cycle. The water meter equals the water that's in the machine plus
-  what has left it.
 
-**Checked on every change,** which isn't saved if they fail: a receipt is never altered, every
-receipt is filed, and each roommate's total is the sum of theirs.
+**The door** is locked whenever the drum is turning or the water is above the sill, with or without
+power, and for as long as a cycle runs. Every cycle that doesn't end in `drain_failed` leaves the tub
+drained and the door unlocked. Between cycles, it's locked only if the water is above the sill.
 
-**Only tested:** that no step of the simulation panics, which the proofs take for granted. Also the
-physics, including how the imbalance is worked out and what each part draws; load sensing and suds;
-that each delay and fault gets the right name; that the door unlocks after a cycle; the protocol and
-the numbers in its replies; and that confirmed commands survive a crash.
+**The drum** never turns faster than the measured imbalance allows, and that's measured afresh each
+second. From 100 rpm up every garment clings, so none is left out for being loose. No spin that's
+allowed shakes it more than 1,200 g does at 1,000 rpm. How the imbalance is worked out from the
+garments is only tested.
+
+**Every cycle ends** within seven hours of having power. It does so with no time remaining, and at
+exactly the quoted time plus the listed delays. A cycle's reply has those same times and delays.
+
+Letting time pass never panics or hangs, and there's always a place for the receipt. That proof stops
+where a number grows too large to count, such as the clock at 10^18 seconds or the water meter at a
+billion liters. Those limits, in src/counters.stet, are checked each second. That a million cycles
+stay under them is only worked out by hand.
+
+**Each delay and fault has its cause,** going by what the sensors showed in that second:
+- A retumble or a slow spin is only added for a load that's too lopsided for its program, and an
+  extra rinse for suds in the last rinse. Each retumble is listed as 75 seconds, and a slow spin as 120.
+- `slow_fill`, `slow_heat` and `slow_drain` only grow when that job's time is up and it isn't done,
+  and only shrink once it is. That doesn't prove that a part is damaged.
+- `load_size` is only set as sensing ends. It's never positive for a load that soaked up less than
+  the average, or negative for one that soaked up more.
+- `power_cut` has every second without power, and any more only for a cut in the balance or the spin.
+  Such a cut starts over from a new balance, and the fourth is `power_unsteady`. A second `POWER off`
+  isn't a new cut.
+- `stopped_early` only comes with a fault or a cancel.
+- `overloaded` needs over 30 liters soaked up, and `too_sudsy` suds after two extra rinses.
+  `unbalanced` needs a load that no spin is safe for, after six retumbles or in the spin. The three
+  `_failed` faults are only named when that job's time is up and it isn't done.
+- The cycle also acts on each cause. After a balance it retumbles, spins or gives up as described
+  above, suds get a rinse or a fault, and a late job gets more time or its fault.
+
+The sizes of the other delays, and when a late job is given up, are only tested.
+
+**The meters** equal what's on the receipts plus what the running cycle has used. Every cycle that
+has ended has one receipt, which names the roommate who started it and is never altered. Each
+roommate's water, energy and count of cycles are the sums of their receipts. The water meter equals
+the water that's in the machine plus what has left it.
+
+The proofs about receipts and totals cover every command and the running clock, starting from a new
+data folder. They take the store's word that it keeps its rows.
+
+**Checked on every change too,** which isn't saved if they fail: a receipt is never altered, all
+that's charged is on a receipt, and each roommate's totals move with their receipts.
+
+**Only tested:** the physics, including the sensors and what each part draws; how long each stage is
+planned to take; the sensed weight; that sound parts aren't blamed for a dry load's delays; that a
+spin slows for good; that the other commands and the queries don't panic; the protocol, and the rest
+of its replies; and that confirmed commands survive a crash.
 
 ## The code
 From the inside out, in src/:
 - **tub**, **laundry** and **speed** are the physics, and **hardware** adds the door and interlocks.
 - **cycle** is the controller, which follows a **program** on a **schedule** and asks **balance**
-  whether to spin. **washer** joins it to the hardware.
+  whether to spin. **washer** joins it to the hardware, and **counters** limits what only grows.
+- **causes** and **cycle_steps** say what the controller may and must do. Only claims use them.
 - **state** is what's saved. **protocol**, **commands** and **queries** handle a request, **talk** a
   connection, and **clock** the passing of time.
