@@ -121,7 +121,8 @@ stay under them is only worked out by hand.
 
 **Each delay and fault has its cause,** going by what the sensors showed in that second:
 - A retumble or a slow spin is only added for a load that's too lopsided for its program, and an
-  extra rinse for suds in the last rinse. Each retumble is listed as 75 seconds, and a slow spin as 120.
+  extra rinse for suds in the last rinse. Each retumble is listed as 75 seconds, and a slow spin
+  as 120.
 - `slow_fill`, `slow_heat` and `slow_drain` only grow when that job's time is up and it isn't done,
   and only shrink once it is. That doesn't prove that a part is damaged.
 - `load_size` is only set as sensing ends. It's never positive for a load that soaked up less than

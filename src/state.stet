@@ -145,6 +145,7 @@ pub inline fn State.advance(edit self, seconds: Seconds) {
 }
 
 inline fn State.file(edit self, take receipt: Run) {
+  claim identical(@receipts.row(old receipt.id), some(old receipt))
   claim if (old self).tabs_add_up() { @tabs_add_up() }
 
   tab = @tabs.get(receipt.order.roommate) else panic("`start` opens a tab")
