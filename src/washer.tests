@@ -255,6 +255,32 @@ test "a pump that dies during the spin isn't reported as a finished wash" {
   expect washer.hardware.door is :locked
 }
 
+test "a weak inlet gets more time when the laundry first soaks up water that was left standing" {
+  var washer = started(:quick, [(100, 75, 400)])
+  washer.run_until(:spin)
+  washer.run_for(110)
+  washer.set_condition(:pump, :dead)
+  _ = washer.finish()
+  expect washer.hardware.tub.level_ml == 7_200
+
+  washer.set_condition(:pump, :ok)
+  washer.set_condition(:inlet, :weak)
+  _ = washer.start(Order { roommate: "ann", program: :quick, detergent_ml: 0 })
+  expect washer.finish().cycle.outcome is :finished
+}
+
+test "a pump that's mended in the last stage gets time for the water that braking wrung out" {
+  var washer = started(:rinse, [(24, 300, 400)])
+  washer.run_until(:spin)
+  washer.run_for(70)
+  washer.set_condition(:pump, :dead)
+  washer.cancel()
+  washer.run_for(95)
+  washer.set_condition(:pump, :ok)
+  expect washer.finish().cycle.outcome is :canceled
+  expect washer.hardware.tub.level_ml == 0
+}
+
 type Count = Int where 1 <= it <= 100
 type CancelTime = Int where 0 <= it <= 4_000
 
