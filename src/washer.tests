@@ -435,6 +435,15 @@ fn Washer.tick_watched(edit self) {
   expect later.delay(:retumble) == later.cycle.retumbles * 75
   expect Reason.all.all(reason => reason is :load_size | :stopped_early or later.delay(reason) >= 0)
 
+  // A job is only given up if its part is dead, or its stage has run for as long as it may.
+  if later.cycle.outcome != earlier.cycle.outcome and later.cycle.outcome is :faulted(fault) {
+    schedule = earlier.cycle.schedule
+    is_out_of_time = schedule.spent + 1 == schedule.stage.max_seconds
+    if fault is :fill_failed { expect body.parts.inlet is :dead or is_out_of_time }
+    if fault is :heat_failed { expect body.parts.heater is :dead or is_out_of_time }
+    if fault is :drain_failed { expect body.parts.pump is :dead or is_out_of_time }
+  }
+
   if receipt is some(run) and run.cycle.outcome is not :faulted(:drain_failed) {
     expect body.door is :closed and body.tub.level_ml == 0
     if run.cycle.outcome is :finished { expect run.cycle.spin_rpm is some(rpm) and rpm >= 600 }
@@ -484,4 +493,29 @@ test "whatever the roommates do, the machine stays safe, and they get their laun
   while washer.run is not none { washer.tick_watched() }
   washer.open_door()
   expect washer.charged == washer.meters()
+}
+
+// Random mischief rarely lines these up, so this tries every combination.
+test "whenever a part dies and is mended, no job is given up while its part is working" {
+  set_time_limit(120s)
+  (part, stage) = each(
+    (Part.inlet, Stage.sense),
+    (:inlet, :refill),
+    (:heater, :heat),
+    (:pump, :drain),
+    (:pump, :spin),
+  )
+  var washer = started(if part is :heater { :quick } else { :rinse }, [(12, 625, 400)])
+  washer.run_until(stage)
+  washer.act(:wait(each(0, 50, 110)))
+  washer.set_condition(part, :dead)
+  if each(false, true) { washer.cancel() }
+  washer.act(:wait(each(30, 95, 400)))
+  washer.set_condition(part, each(:ok, :weak))
+  while washer.run is not none { washer.tick_watched() }
+
+  // The next cycle starts with whatever water that one left.
+  for worn in Part.all { washer.set_condition(worn, :weak) }
+  washer.act(:start(:rinse, 0))
+  washer.act(:wait_for_stage(:rinse))
 }
