@@ -44,7 +44,8 @@ table Job  | delay: Reason | fault: Fault {
   draining | :slow_drain   | :drain_failed
 }
 
-// How far the job was from done when its stage began, or was last extended.
+// When the stage began or was last extended, and the furthest that its job has been from done
+// since then.
 data Checkpoint { spent: Seconds = 0, gap: Int = 0 }
 
 pub type Cycle {
@@ -263,6 +264,10 @@ fn Cycle.follow_job(edit self, job: Job, gap: Int, sensors: Sensors) {
   proved require @can_read(sensors)
   claim never panics except [counters.are_full]
   claim (old self).may_react_with(self, sensors)
+
+  // A job can lose ground, as when laundry soaks up standing water or a braking drum wrings more
+  // out. So its progress is counted from its worst.
+  @checkpoint.gap = max(@checkpoint.gap, gap)
 
   // A stage that was extended ends as soon as its job is done, and gives back the rest.
   is_overtime = @checkpoint.spent > 0
