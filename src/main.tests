@@ -139,6 +139,19 @@ test "the clock stands still while the disk is full, and then carries on" {
   })
 }
 
+test "the clock doesn't make up the time that the disk hung for" {
+  with_server_at(1, () => {
+    before = simulated_now("ann")
+    set_disk_fault(:slow(20s))
+    wait(10s)
+    set_disk_fault(:ok)
+    wait(20s)
+
+    // The step that hung was due after 1 s, and ends after 21 s. Then come those of 21 s to 30 s.
+    expect simulated_now("ann") == before + 1 + 10
+  })
+}
+
 test "the door is still locked after the server loses power in a spin" {
   with_server_at(1, () => {
     for request in ["CLOSE", "START ann spin 0", "ADVANCE 200"] {
