@@ -152,6 +152,47 @@ test "the clock doesn't make up the time that the disk hung for" {
   })
 }
 
+type RunningSpeed = Int where 1 <= it <= 3_600
+type SyncMs = Int where 1 <= it <= 90_000
+type TroubleSeconds = Int where 2 <= it <= 20
+type Trouble = full | slow(SyncMs)
+type Troubles = List<(Trouble, TroubleSeconds)> where 1 <= it.size <= 3
+
+// Looks at the clock about once a second. Between two looks it may gain a step for each second,
+// one for a part of a second, and one that was waiting to be saved.
+fn watch_clock(speed: Int, looks: Int) {
+  var looked_at = checkpoint().at, now = simulated_now("ann")
+  for _ in 0..looks {
+    wait(1s)
+    (earlier_at, earlier) = (looked_at, now)
+    looked_at = checkpoint().at
+    now = simulated_now("ann")
+    expect now - earlier <= ((checkpoint().at - earlier_at) / 1_000 + 2) * speed
+  }
+}
+
+test "whatever holds up the disk, the clock never races, and it gets going again" (
+  speed: RunningSpeed,
+  troubles: Troubles,
+) {
+  set_time_limit(120s)
+  with_server_at(speed, () => {
+    for (trouble, seconds) in troubles {
+      match trouble {
+        :full => set_disk_fault(:full)
+        :slow(ms) => set_disk_fault(:slow(1ms * ms))
+      }
+
+      watch_clock(speed, looks: seconds)
+    }
+
+    set_disk_fault(:ok)
+    before = simulated_now("ann")
+    watch_clock(speed, looks: 40)
+    expect simulated_now("ann") > before
+  })
+}
+
 test "the door is still locked after the server loses power in a spin" {
   with_server_at(1, () => {
     for request in ["CLOSE", "START ann spin 0", "ADVANCE 200"] {
