@@ -39,4 +39,5 @@ SPEC.md is a brief, so these were decided here. Each is the owner's to change.
   so it's sensed as a lighter load, and its unseen water can cause `slow_heat`.
 - An empty drum may be run, garments may share a name, and any program takes detergent.
 - An idle washer uses nothing, and water doesn't cool or evaporate.
-- While the disk can't be written, the simulated clock stands still, and doesn't make that time up.
+- While the disk can't be written, or the server is held up for over a second, the simulated clock
+  stands still, and doesn't make that time up.

@@ -11,9 +11,12 @@ pub fn run(speed: Speed) {
   if speed == 0 { return }
 
   // Each step is due a second after the last was due, so the time spent saving doesn't add up.
-  var due = Clock.monotonic() + 1s, is_stalled = false
-  while tasks.sleep(due - Clock.monotonic()) is :woke {
-    due += 1s
+  // But none is due in the past, so a longer holdup isn't made up afterward.
+  var due = Clock.monotonic(), is_stalled = false
+  loop {
+    now = Clock.monotonic()
+    due = max(due + 1s, now)
+    if tasks.sleep(due - now) is not :woke { return }
     database.change(rules.no_caller(), (state, _) => state.advance(speed)) catch e {
       if tasks.is_canceled() { return }
       if not is_stalled { Log.line("the clock is stopped until it can be saved: {e}") }
