@@ -38,12 +38,19 @@ pub spec fn Situation.allows(self, after: Report) -> Bool {
 
 spec fn Situation.explains(self, after: Report) -> Bool {
   (after.outcome == @before.outcome or after.outcome is :faulted(fault) and @shows(fault))
+    and @counts_rinses(after)
     and every reason: Reason {
       spec seconds = after.delay(reason) - @before.delay(reason)
       seconds == 0
         or if seconds > 0 { @may_add(reason) } else { @may_give_back(reason) }
         or reason is :stopped_early and after.outcome != @before.outcome
     }
+}
+
+// An extra rinse is counted just when time is added for one.
+spec fn Situation.counts_rinses(self, after: Report) -> Bool {
+  spec is_added = after.delay(:extra_rinse) > @before.delay(:extra_rinse)
+  after.extra_rinses == @before.extra_rinses + if is_added { 1 } else { 0 }
 }
 
 spec fn Situation.may_add(self, reason: Reason) -> Bool {

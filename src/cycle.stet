@@ -99,11 +99,14 @@ pub type Cycle {
   claim every method {
     @schedule.quoted == old @schedule.quoted and @unseen_at_start_ml == old @unseen_at_start_ml
   }
+  // Only a power cut counts toward `power_unsteady`.
+  claim every method except [lose_power] { @restarts == old @restarts }
 
 pub Cycle is Bytes
 
 pub fn Cycle.new(program: Program, sensors: Sensors) -> Cycle {
   claim result.is_on_track() and result.outcome is :finished and result.schedule.delays.is_empty()
+  claim result.restarts == 0
 
   var cycle = Cycle { schedule: Schedule.new(program), unseen_at_start_ml: unseen_ml(sensors) }
   cycle.take_checkpoint(sensors)

@@ -223,7 +223,9 @@ pub fn Washer.tick(edit self) -> Run? {
 spec fn has_cause(before: Cycle, after: Cycle, has_power: Bool, sensors: Sensors) -> Bool {
   opaque
   if has_power { return before.may_lead_to(after, sensors) }
-  after.outcome == before.outcome and after.schedule.has_added(before.schedule, :power_cut, 1)
+  after.outcome == before.outcome
+    and after.extra_rinses == before.extra_rinses
+    and after.schedule.has_added(before.schedule, :power_cut, 1)
 }
 
 fn run_second(edit hardware: Hardware, edit run: Run) {
