@@ -10,6 +10,15 @@ SPEC.md is a brief, so these were decided here. Each is the owner's to change.
   toward the rule that every cycle ends.
 - **Who pays for a cycle that faults or is canceled?** Whoever started it, for what it used. The
   washer reports water and energy, and leaves prices to the app.
+- **Should the washer remember water that's left from the last cycle?** It doesn't, since it has no
+  scale. So an `overloaded` load is washed if it's started again while wet, and leftover water can
+  cause `slow_heat` or `slow_drain` with sound parts. It could instead carry over what it sensed
+  until `UNLOAD`.
+- **Who pays for detergent that's left in the tub?** The next roommate, in extra rinses. It stays,
+  even through `UNLOAD`, after a cycle that took in no water, and `suds_ppm` is 0 while the tub is
+  dry. It could instead stay in the drawer, and be dropped when its cycle ends.
+- **Does each garment keep its own water?** No, the load shares it by absorbency. So in `DRUM`, a dry
+  garment that's added to wet ones takes its share at once.
 
 ## Rules that must always hold
 1. The door is never unlocked while the drum is turning or the water is above the sill, even during
@@ -34,10 +43,13 @@ SPEC.md is a brief, so these were decided here. Each is the owner's to change.
 - A fault is named in `STATUS` as soon as it's found, but the cycle is `running` until its last stage
   ends. If that stage can't drain, `drain_failed` replaces the earlier fault or cancel.
 - The imbalance can grow as the laundry dries. The spin then slows at once and for good, with no
-  extra time, or stops as `unbalanced`. `spin_rpm` is the speed that it ended with.
+  extra time, or stops as `unbalanced`.
+- `spin_rpm` is the last speed that was chosen, even if the cycle stopped before the drum reached it.
+- A late job is only given up if its part is dead, or its stage has run for as long as it may.
 - Laundry stays in the drum, wet and perhaps soapy, until it's unloaded. Wet laundry soaks up less,
-  so it's sensed as a lighter load, and its unseen water can cause `slow_heat`.
+  so it's sensed as a lighter load.
 - An empty drum may be run, garments may share a name, and any program takes detergent.
-- An idle washer uses nothing, and water doesn't cool or evaporate.
+- An idle washer uses nothing, and water doesn't cool or evaporate. So laundry that's still hot from
+  a canceled cycle can make the next wash warmer than its program.
 - While the disk can't be written, or the server is held up for over a second, the simulated clock
   stands still, and doesn't make that time up.

@@ -13,6 +13,9 @@ reports when it will finish and why that moved, and the water and energy that ea
 0 only `ADVANCE` moves the clock. The washer is saved in the folder `data`, or the one that `--data`
 names. There's no sign-in, so only listen where you trust every caller.
 
+Receipts are kept in memory too, and a million take about 440 MB. Once three quarters of the memory is
+used, a cycle's end gets `not_saved`, and its door stays locked until there's more.
+
 In another bash shell, wash a lopsided load with too much soap:
 
     exec 3<> /dev/tcp/127.0.0.1/7411
@@ -114,10 +117,10 @@ garments is only tested.
 **Every cycle ends** within seven hours of having power. It does so with no time remaining, and at
 exactly the quoted time plus the listed delays. A cycle's reply has those same times and delays.
 
-Letting time pass never panics or hangs, and there's always a place for the receipt. That proof stops
-where a number grows too large to count, such as the clock at 10^18 seconds or the water meter at a
-billion liters. Those limits, in src/counters.stet, are checked each second. That a million cycles
-stay under them is only worked out by hand.
+Letting time pass never panics or hangs, and there's always a place for the receipt, if memory and
+disk allow. That proof stops where a number grows too large to count, such as the clock at 10^18
+seconds or the water meter at a billion liters. Those limits, in src/counters.stet, are checked each
+second. That a million cycles stay under them is only worked out by hand.
 
 **Each delay and fault has its cause,** going by what the sensors showed in that second:
 - A retumble or a slow spin is only added for a load that's too lopsided for its program, and an
@@ -137,7 +140,8 @@ stay under them is only worked out by hand.
 - The cycle also acts on each cause. After a balance it retumbles, spins or gives up as described
   above, suds get a rinse or a fault, and a late job gets more time or its fault.
 
-The sizes of the other delays, and when a late job is given up, are only tested.
+The sizes of the other delays are only tested. So is that a late job isn't given up while its part is
+working and its stage has time.
 
 **The meters** equal what's on the receipts plus what the running cycle has used. Every cycle that
 has ended has one receipt, which names the roommate who started it and is never altered. Each
@@ -153,7 +157,7 @@ that's charged is on a receipt, and each roommate's totals move with their recei
 **Only tested:** the physics, including the sensors and what each part draws; how long each stage is
 planned to take; the sensed weight; that sound parts aren't blamed for a dry load's delays; that a
 spin slows for good; that the other commands and the queries don't panic; the protocol, and the rest
-of its replies; and that confirmed commands survive a crash.
+of its replies; the pace of the running clock; and that confirmed commands survive a crash.
 
 ## The code
 From the inside out, in src/:
