@@ -37,6 +37,22 @@ test "a command that can't be saved says so, and changes nothing" {
   })
 }
 
+// Does what README.md says to do after `maybe_saved` or no reply, and returns the query's reply.
+fn look_after_doubt(connection: Str, query: Str) -> Text { send(connection, query) }
+
+test "a caller who gives up waiting for a slow disk doesn't load their towel twice" {
+  with_server(() => {
+    set_disk_fault(:slow(5s))
+    expect write_bytes("ann", "LOAD towel 600 300\n", 1s).bytes().is_empty()
+    if not look_after_doubt("ann-again", "DRUM").contains("towel") {
+      _ = send("ann-again", "LOAD towel 600 300")
+    }
+
+    wait(20s)
+    expect send("bo", "DRUM").count("towel") == 1
+  })
+}
+
 test "a line that isn't a command closes the connection, and the lines after it aren't run" {
   with_server(() => {
     reply = write_bytes("stranger", "HELLO\nLOAD sock 30 100\n", 1s)
