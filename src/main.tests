@@ -2,7 +2,7 @@
 import json
 import tasks
 import server/scenarios {
-  checkpoint, power_loss, send_sigterm, set_disk_fault, start, wait, write_bytes,
+  checkpoint, DiskFault, kill, power_loss, send_sigterm, set_disk_fault, start, wait, write_bytes,
 }
 
 with scenarios
@@ -50,6 +50,23 @@ test "a caller who gives up waiting for a slow disk doesn't load their towel twi
 
     wait(20s)
     expect send("bo", "DRUM").count("towel") == 1
+  })
+}
+
+test "whatever kept a command from being confirmed, what its caller then sees is final" {
+  with_server(() => {
+    expect send("ann", "CLOSE") == "OK"
+    set_disk_fault(each(DiskFault.slow(5s), :error, :full))
+    reply = write_bytes("ann", each("OPEN\n", "START ann quick 0\n", "ADVANCE 1000\n"), 1s)
+    expect not reply.bytes().starts_with("OK")
+    set_disk_fault(:ok)
+
+    seen = look_after_doubt("ann-again", "STATUS")
+    wait(20s)
+    expect send("bo", "STATUS") == seen
+    if each(false, true) { power_loss() } else { kill() }
+    start([])
+    expect send("cy", "STATUS") == seen
   })
 }
 
