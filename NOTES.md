@@ -10,6 +10,8 @@ SPEC.md is a brief, so these were decided here. Each is the owner's to change.
   toward the rule that every cycle ends.
 - **Who pays for a cycle that faults or is canceled?** Whoever started it, for what it used. The
   washer reports water and energy, and leaves prices to the app.
+- **Should a command be safe to repeat?** It isn't, since requests have no ids. README.md says how to
+  find out whether one took effect, but that can't cover one that the server hasn't read yet.
 - **Should the washer remember water that's left from the last cycle?** It doesn't, since it has no
   scale. So an `overloaded` load is washed if it's started again while wet, and leftover water can
   cause `slow_heat` or `slow_drain` with sound parts. It could instead carry over what it sensed

@@ -38,7 +38,10 @@ test "a command that can't be saved says so, and changes nothing" {
 }
 
 // Does what README.md says to do after `maybe_saved` or no reply, and returns the query's reply.
-fn look_after_doubt(connection: Str, query: Str) -> Text { send(connection, query) }
+fn look_after_doubt(connection: Str, query: Str) -> Text {
+  while not send(connection, "ADVANCE 0").starts_with("OK") { wait(1s) }
+  send(connection, query)
+}
 
 test "a caller who gives up waiting for a slow disk doesn't load their towel twice" {
   with_server(() => {
@@ -117,7 +120,7 @@ test "whatever fails as a cycle ends, it's charged once, and a confirmed advance
     }
 
     reply = simulate(() => send("ann", "ADVANCE 1000"))
-    if send("bo", "STATUS").starts_with(`OK {"now":200,`) {
+    if look_after_doubt("bo", "STATUS").starts_with(`OK {"now":200,`) {
       expect reply != "OK 1200" and send("bo", "OPEN") == "ERR door_locked"
       expect send("bo", "ADVANCE 1000") == "OK 1200"
     } else {
