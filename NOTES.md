@@ -10,8 +10,8 @@ SPEC.md is a brief, so these were decided here. Each is the owner's to change.
   toward the rule that every cycle ends.
 - **Who pays for a cycle that faults or is canceled?** Whoever started it, for what it used. The
   washer reports water and energy, and leaves prices to the app.
-- **Should a command be safe to repeat?** It isn't, since requests have no ids. README.md says how to
-  find out whether one took effect, but that can't cover one that the server hasn't read yet.
+- **Should a command be safe to repeat?** It isn't, since requests have no ids. README.md says how
+  to find out whether one took effect, but that can't cover one that the server hasn't read yet.
 - **Should the washer remember water that's left from the last cycle?** It doesn't, since it has no
   scale. So an `overloaded` load is washed if it's started again while wet, and leftover water can
   cause `slow_heat` or `slow_drain` with sound parts. It could instead carry over what it sensed
@@ -19,8 +19,8 @@ SPEC.md is a brief, so these were decided here. Each is the owner's to change.
 - **Who pays for detergent that's left in the tub?** The next roommate, in extra rinses. It stays,
   even through `UNLOAD`, after a cycle that took in no water, and `suds_ppm` is 0 while the tub is
   dry. It could instead stay in the drawer, and be dropped when its cycle ends.
-- **Does each garment keep its own water?** No, the load shares it by absorbency. So in `DRUM`, a dry
-  garment that's added to wet ones takes its share at once.
+- **Does each garment keep its own water?** No, the load shares it by absorbency. So in `DRUM`, a
+  dry garment that's added to wet ones takes its share at once.
 
 ## Rules that must always hold
 1. The door is never unlocked while the drum is turning or the water is above the sill, even during
@@ -42,11 +42,12 @@ SPEC.md is a brief, so these were decided here. Each is the owner's to change.
 - During a power cut, the time remaining is what it would be if the power came back now.
 - A power cut in the balance or the spin starts that over from a new balance. Any other stage waits.
 - A cancel in the last stage is accepted, and changes nothing.
-- A fault is named in `STATUS` as soon as it's found, but the cycle is `running` until its last stage
-  ends. If that stage can't drain, `drain_failed` replaces the earlier fault or cancel.
+- A fault is named in `STATUS` as soon as it's found, but the cycle is `running` until its last
+  stage ends. If that stage can't drain, `drain_failed` replaces the earlier fault or cancel.
 - The imbalance can grow as the laundry dries. The spin then slows at once and for good, with no
   extra time, or stops as `unbalanced`.
-- `spin_rpm` is the last speed that was chosen, even if the cycle stopped before the drum reached it.
+- `spin_rpm` is the last speed that was chosen, even if the cycle stopped before the drum reached
+  it.
 - A late job is only given up if its part is dead, or its stage has run for as long as it may.
 - Laundry stays in the drum, wet and perhaps soapy, until it's unloaded. Wet laundry soaks up less,
   so it's sensed as a lighter load.
