@@ -2,16 +2,6 @@
 
 ## Open questions
 SPEC.md is a brief, so these were decided here. Each is the owner's to change.
-- **Who may do what?** There's no sign-in, since this is a machine to test against. Any caller may
-  run a cycle under any roommate's name, or break the machine.
-- **What's a power cut?** A command cuts the simulated power, and simulated time goes on. If the
-  server itself dies, the whole simulation stands still until it's started again.
-- **Does a cycle have to end while the power is off?** No. It waits, so only time with power counts
-  toward the rule that every cycle ends.
-- **Who pays for a cycle that faults or is canceled?** Whoever started it, for what it used. The
-  washer reports water and energy, and leaves prices to the app.
-- **Should a command be safe to repeat?** It isn't, since requests have no ids. README.md says how
-  to find out whether one took effect, but that can't cover one that the server hasn't read yet.
 - **Should the washer remember water that's left from the last cycle?** It doesn't, since it has no
   scale. So an `overloaded` load is washed if it's started again while wet, and leftover water can
   cause `slow_heat` or `slow_drain` with sound parts. It could instead carry over what it sensed
@@ -19,8 +9,6 @@ SPEC.md is a brief, so these were decided here. Each is the owner's to change.
 - **Who pays for detergent that's left in the tub?** The next roommate, in extra rinses. It stays,
   even through `UNLOAD`, after a cycle that took in no water, and `suds_ppm` is 0 while the tub is
   dry. It could instead stay in the drawer, and be dropped when its cycle ends.
-- **Does each garment keep its own water?** No, the load shares it by absorbency. So in `DRUM`, a
-  dry garment that's added to wet ones takes its share at once.
 
 ## Rules that must always hold
 1. The door is never unlocked while the drum is turning or the water is above the sill, even during
@@ -35,6 +23,16 @@ SPEC.md is a brief, so these were decided here. Each is the owner's to change.
 6. What the server has confirmed is never lost, even if the server crashes.
 
 ## Other rules
+- There's no sign-in. Any caller may run a cycle under any roommate's name, or break the machine.
+- The simulation stands still while the server is down. A power cut is a command, and simulated
+  time goes on through one.
+- A cycle waits for power, so only time with power counts toward the rule that every cycle ends.
+- Whoever started a cycle pays for what it used, however it ended. The washer reports water and
+  energy, and leaves prices to the app.
+- Requests have no ids, so a command isn't safe to repeat. README.md says how to find out whether
+  one took effect, but that can't cover one that the server hasn't read yet.
+- The load shares its water by absorbency. So in `DRUM`, a dry garment that's added to wet ones
+  takes its share at once.
 - The same commands give the same results on a new data folder at `--speed 0`, down to where each
   garment clings.
 - The latch needs power. A locked door stays locked through a power cut even once it's safe, and an
