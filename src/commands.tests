@@ -177,3 +177,64 @@ test "a house has room for 1,000 roommates" {
   expect send(edit state, "START ann spin 0") == "ERR records_full"
   expect send(edit state, "START r7 spin 0") == "OK 1001"
 }
+
+// ## What one cycle leaves for the next
+
+// Adds so many of this garment, and closes the door.
+fn add_laundry(edit state: State, count: Int, garment: Str) {
+  send_all(edit state, ["OPEN"])
+  for _ in 0..count { send_all(edit state, ["LOAD {garment}"]) }
+  send_all(edit state, ["CLOSE"])
+}
+
+fn loaded_with(count: Int, garment: Str) -> State {
+  var state = State.new()
+  add_laundry(edit state, count, garment)
+  state
+}
+
+// Runs a cycle to its end, and returns its receipt.
+fn run_cycle(edit state: State, order: Str) -> Text {
+  id = send(edit state, "START {order}").trim_prefix("OK ")
+  send_all(edit state, ["ADVANCE 25200"])
+  receipt = send(edit state, "RECEIPT {id}")
+  expect receipt.starts_with("OK")
+  receipt
+}
+
+test "an overloaded load is still overloaded when it's wet, though it can be spun" {
+  var state = loaded_with(100, "t 120 400")
+  expect run_cycle(edit state, "ann cotton 0").contains(`"fault":"overloaded"`)
+  expect run_cycle(edit state, "ann cotton 0").contains(`"fault":"overloaded"`)
+  expect run_cycle(edit state, "ann spin 0").contains(`"state":"finished"`)
+  expect run_cycle(edit state, "ann cotton 0").contains(`"fault":"overloaded"`)
+}
+
+test "a load that's canceled and started again is sensed in full" {
+  var state = loaded_with(30, "t 200 250")
+  send_all(edit state, ["START ann cotton 60", "ADVANCE {each(200, 40)}", "CANCEL", "ADVANCE 200"])
+  heater = each("ok", "weak")
+  send_all(edit state, ["PART heater {heater}"])
+  receipt = run_cycle(edit state, "ann cotton 0")
+  expect receipt.contains(`"sensed_load_grams":7500,`) and receipt.contains(`"load_size":749`)
+  expect receipt.contains("slow_heat") == (heater == "weak")
+}
+
+test "garments that are added to wet ones are sensed with them, until they're unloaded" {
+  var state = loaded_with(20, "t 200 200")
+  expect run_cycle(edit state, "ann cotton 0").contains(`"sensed_load_grams":4000,`)
+  add_laundry(edit state, 10, "t 200 200")
+  expect run_cycle(edit state, "ann cotton 0").contains(`"sensed_load_grams":6000,`)
+  send_all(edit state, ["OPEN", "UNLOAD"])
+  add_laundry(edit state, 5, "t 200 200")
+  expect run_cycle(edit state, "ann cotton 0").contains(`"sensed_load_grams":1000,`)
+}
+
+test "a load that holds exactly 30 liters can be washed twice" {
+  var state = loaded_with(100, "t 75 400")
+  for _ in 0..2 {
+    receipt = run_cycle(edit state, "ann cotton 0")
+    expect receipt.contains(`"state":"finished"`) and not receipt.contains("slow_heat")
+    expect receipt.contains(`"sensed_load_grams":15000,`) and receipt.contains(`"load_size":2348`)
+  }
+}

@@ -29,6 +29,25 @@ test "what was loaded is still there after the server loses power" {
   })
 }
 
+test "wet laundry is sensed in full after the server is killed between cycles" {
+  with_server(() => {
+    for _ in 0..30 { expect send("before", "LOAD t 200 250") == "OK" }
+    for request in ["CLOSE", "START ann cotton 60", "ADVANCE 200", "CANCEL", "ADVANCE 200"] {
+      expect send("before", request).starts_with("OK")
+    }
+
+    kill()
+    start([])
+    for request in ["START ann cotton 0", "ADVANCE 25200"] {
+      expect send("after", request).starts_with("OK")
+    }
+
+    receipt = send("after", "RECEIPT 2")
+    expect receipt.contains(`"sensed_load_grams":7500,`) and receipt.contains(`"load_size":749`)
+    expect not receipt.contains("slow_heat")
+  })
+}
+
 test "a command that can't be saved says so, and changes nothing" {
   with_server(() => {
     set_disk_fault(:full)
