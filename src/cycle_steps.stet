@@ -73,6 +73,11 @@ spec fn Cycle.has_only_moved(self, before: Cycle, reason: Reason) -> Bool {
   }
 }
 
+pub spec fn Cycle.has_load_of(self, before: Cycle) -> Bool {
+  @load_grams == before.load_grams
+    and @schedule.recipe.soaked_ml == before.schedule.recipe.soaked_ml
+}
+
 // These readings are ones that the controller's arithmetic can take.
 pub spec fn Cycle.can_read(self, sensors: Sensors) -> Bool {
   sensors.level_ml <= sensors.metered_ml <= 2 * max_amount

@@ -200,6 +200,11 @@ pub fn Washer.tick(edit self) -> Run? {
     has_cause(before.cycle, after.cycle, @hardware.has_power, @hardware.sensors())
   }
 
+  // The load is judged by the laundry that's in the drum, however wet it was at the start.
+  claim if old @run is some(before) and (result else @run) is some(after) {
+    senses_truly(before.cycle, after.cycle, @hardware.laundry.capacity_ml())
+  }
+
   // The laundry is handed back, drained, after every cycle that doesn't say why it can't be.
   claim if result is some(receipt) and receipt.cycle.outcome is not :faulted(:drain_failed) {
     @hardware.door is :closed and @hardware.tub.level_ml == 0
@@ -228,6 +233,19 @@ spec fn has_cause(before: Cycle, after: Cycle, has_power: Bool, sensors: Sensors
     and after.schedule.has_added(before.schedule, :power_cut, 1)
 }
 
+// A cycle only gets past sensing with laundry that holds up to 30 liters, and is then fitted to
+// just what that holds. No such laundry is called overloaded.
+spec fn senses_truly(before: Cycle, after: Cycle, capacity_ml: Int) -> Bool {
+  if before.schedule.stage is not :sense { return after.has_load_of(before) }
+  if after.outcome is :faulted(:overloaded) { return capacity_ml > 30_000 }
+  after.schedule.stage is :sense
+    or after.outcome is :faulted(:fill_failed)
+    or capacity_ml <= 30_000
+      and after.schedule.recipe.soaked_ml == capacity_ml
+      and after.load_grams is some(grams)
+      and grams == capacity_ml / 2
+}
+
 fn run_second(edit hardware: Hardware, edit run: Run) {
   proved require run.cycle.is_on_track() and run.cycle.schedule.left > 0
   proved require hardware.door is :locked and keeps_pace(hardware, run.cycle)
@@ -239,6 +257,7 @@ fn run_second(edit hardware: Hardware, edit run: Run) {
     and run.used.energy_joules >= old run.used.energy_joules
   claim run.cycle.is_on_track() and keeps_pace(hardware, run.cycle)
   claim has_cause(old run.cycle, run.cycle, hardware.has_power, hardware.sensors())
+  claim senses_truly(old run.cycle, run.cycle, hardware.laundry.capacity_ml())
   claim run.used.water_ml - old run.used.water_ml
     == hardware.tub.metered_ml - old hardware.tub.metered_ml
   claim run.used.energy_joules - old run.used.energy_joules

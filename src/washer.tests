@@ -519,3 +519,87 @@ test "whenever a part dies and is mended, no job is given up while its part is w
   washer.act(:start(:rinse, 0))
   washer.act(:wait_for_stage(:rinse))
 }
+
+// ## What earlier cycles leave behind
+
+type Twelfth = Int where 1 <= it <= 1_000
+type Mishap = cancel | cut_power(Wait) | kill(Part)
+
+// A cycle with twelve more garments, which may meet trouble so many seconds into a stage.
+type EarlierCycle {
+  unloads_first: Bool,
+  added: (Twelfth, Absorbency)?,
+  program: Program,
+  detergent_ml: DetergentMl,
+  trouble: (Stage, Wait, Mishap)?,
+}
+
+type History = List<EarlierCycle> where 1 <= it.size <= 3
+
+fn Washer.run_out(edit self) {
+  if @run is not none { _ = @finish() }
+}
+
+// Does nothing if the cycle ends first.
+fn Washer.meet_trouble(edit self, stage: Stage, seconds: Wait, mishap: Mishap) {
+  @act(:wait_for_stage(stage))
+  @act(:wait(seconds))
+  if @run is none { return }
+  match mishap {
+    :cancel => @cancel()
+    :cut_power(length) => @act(:cut_power(length))
+    :kill(part) => @set_condition(part, :dead)
+  }
+}
+
+// The washer is left idle, with its parts mended.
+fn washer_after(history: History) -> Washer {
+  var washer = Washer.new()
+  for earlier in history {
+    if washer.hardware.door is not :locked {
+      washer.open_door()
+      if earlier.unloads_first { washer.unload() }
+      if earlier.added is some((grams, absorbency)) {
+        if washer.hardware.laundry.dry_grams() + 12 * grams <= 12_000 {
+          for _ in 0..12 { washer.load(Garment { name: "thing", grams, absorbency }) }
+        }
+      }
+    }
+
+    washer.act(:start(earlier.program, earlier.detergent_ml))
+    if earlier.trouble is some((stage, seconds, mishap)) {
+      washer.meet_trouble(stage, seconds, mishap)
+    }
+
+    washer.run_out()
+    for part in Part.all { washer.set_condition(part, :ok) }
+  }
+
+  washer
+}
+
+fn Washer.piles(self) -> List<Pile> {
+  @hardware.laundry.items.map(item => (1, item.garment.grams, item.garment.absorbency))
+}
+
+// No cycle is over this soon.
+type EarlySecond = Int where 0 <= it < 100
+
+test "whatever came before, a load is sensed as it would be if it were dry" (
+  history: History,
+  program: Program,
+  cut_at: EarlySecond,
+) {
+  set_time_limit(120s)
+  var washer = washer_after(history)
+  dry = receipt_for(program, washer.piles())
+  washer.act(:start(program, 0))
+  washer.act(:wait(cut_at))
+  washer.act(:cut_power(5))
+  wet = washer.finish()
+
+  expect wet.cycle.load_grams == dry.cycle.load_grams
+  expect wet.delay(:load_size) == dry.delay(:load_size)
+  expect (wet.cycle.outcome is :faulted(:overloaded))
+    == (dry.cycle.outcome is :faulted(:overloaded))
+}
