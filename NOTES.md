@@ -2,10 +2,6 @@
 
 ## Open questions
 SPEC.md is a brief, so these were decided here. Each is the owner's to change.
-- **Should the washer remember water that's left from the last cycle?** It doesn't, since it has no
-  scale. So an `overloaded` load is washed if it's started again while wet, and leftover water can
-  cause `slow_heat` or `slow_drain` with sound parts. It could instead carry over what it sensed
-  until `UNLOAD`.
 - **Who pays for detergent that's left in the tub?** The next roommate, in extra rinses. It stays,
   even through `UNLOAD`, after a cycle that took in no water, and `suds_ppm` is 0 while the tub is
   dry. It could instead stay in the drawer, and be dropped when its cycle ends.
@@ -21,6 +17,8 @@ SPEC.md is a brief, so these were decided here. Each is the owner's to change.
    or a fault is only named if its cause really happened.
 5. Every milliliter and joule on the meters is charged once, to the roommate whose cycle used it.
 6. What the server has confirmed is never lost, even if the server crashes.
+7. The sensed load, and whether it's `overloaded`, depend on the laundry in the drum, and not on how
+   wet it was at the start.
 
 ## Other rules
 - There's no sign-in. Any caller may run a cycle under any roommate's name, or break the machine.
@@ -47,8 +45,7 @@ SPEC.md is a brief, so these were decided here. Each is the owner's to change.
 - `spin_rpm` is the last speed that was chosen, even if the cycle stopped before the drum reached
   it.
 - A late job is only given up if its part is dead, or its stage has run for as long as it may.
-- Laundry stays in the drum, wet and perhaps soapy, until it's unloaded. Wet laundry soaks up less,
-  so it's sensed as a lighter load.
+- Laundry stays in the drum, wet and perhaps soapy, until `UNLOAD` takes it and its water away.
 - An empty drum may be run, garments may share a name, and any program takes detergent.
 - An idle washer uses nothing, and water doesn't cool or evaporate. So laundry that's still hot from
   a canceled cycle can make the next wash warmer than its program.

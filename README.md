@@ -70,9 +70,12 @@ send `ADVANCE 0` until it gets `OK`, and then look at `STATUS` or `DRUM` before 
 | `rinse` | cold | 1,000 | sense, refill, rinse, drain, balance, spin, stop |
 | `spin` | | 1,400 | drain, balance, spin, stop |
 
-The controller has no scale. It supposes that laundry holds twice its weight in water, and fits the
-water levels and the times to that. At 100 rpm the garments cling to the drum, and it measures how
-much weight is off center. That limits the speed:
+The controller has no scale. It counts all the water that the laundry holds, whichever cycle put it
+there, supposes that laundry holds twice its weight, and fits the water levels and the times to that.
+`spin` senses nothing, so it takes an overloaded load too.
+
+At 100 rpm the garments cling to the drum, and the controller measures how much weight is off center.
+That limits the speed:
 
 | Imbalance up to | 600 g | 1,200 g | 1,800 g | 3,000 g | more |
 |-|-|-|-|-|-|
@@ -95,7 +98,7 @@ that's safe, and after six it gives up.
 
 | Fault | Why | To see it |
 |-|-|-|
-| `overloaded` | The laundry soaked up over 30 liters. | `LOAD duvet 9000 400` |
+| `overloaded` | The laundry holds over 30 liters. | `LOAD duvet 9000 400` |
 | `unbalanced` | No spin was safe. | `LOAD mat 1500 250` |
 | `too_sudsy` | Two extra rinses weren't enough. | `LOAD towels 7000 400`, with 500 ml |
 | `power_unsteady` | The power was cut four times in the balance or the spin. | `POWER off`, `POWER on` |
@@ -123,6 +126,10 @@ Letting time pass never panics or hangs, and there's always a place for the rece
 disk allow. That proof stops where a number grows too large to count, such as the clock at 10^18
 seconds or the water meter at a billion liters. Those limits, in src/counters.stet, are checked each
 second. That a million cycles stay under them is only worked out by hand.
+
+**The sensed load** is half the weight of the water that the garments can hold, however wet they were
+at the start, and the cycle is fitted to that. Laundry that can hold over 30 liters is never washed or
+rinsed after sensing, and no other is called `overloaded`.
 
 **Each delay and fault has its cause,** going by what the sensors showed in that second:
 - A retumble or a slow spin is only added for a load that's too lopsided for its program, and an
@@ -157,7 +164,7 @@ data folder. They take the store's word that it keeps its rows.
 that's charged is on a receipt, and each roommate's totals move with their receipts.
 
 **Only tested:** the physics, including the sensors and what each part draws; how long each stage is
-planned to take; the sensed weight; that sound parts aren't blamed for a dry load's delays; that a
+planned to take; that sound parts aren't blamed for a dry load's delays; that a
 spin slows for good; that the other commands and the queries don't panic; the protocol, and the rest
 of its replies; the pace of the running clock; and that confirmed commands survive a crash.
 

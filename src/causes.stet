@@ -24,7 +24,7 @@ pub spec data Situation {
   is_time_up: Bool,
   is_last_rinse: Bool,
   recipe: Recipe,
-  soaked_ml: Int,  // Since the cycle began.
+  soaked_ml: Int,  // Whichever cycle put it there.
   sensors: Sensors,
   before: Report,
 }

@@ -8,7 +8,8 @@ import ./causes { Report, Situation }
 import ./counters { max_amount, max_count }
 import ./hardware { braking_seconds, Outputs, Sensors }
 import ./program {
-  average_soaked_ml, max_soaked_ml, Program, Recipe, sensing_level_ml, SoakedMl, Stage,
+  average_soaked_ml, max_soaked_ml, Program, Recipe, sensing_level_ml, sensing_seconds, SoakedMl,
+  Stage,
 }
 import ./schedule { Reason, Schedule, Seconds }
 import ./speed { allowed_rpm, clinging_rpm, Rpm, tumbling_rpm }
@@ -57,7 +58,6 @@ pub type Cycle {
   pub readonly extra_rinses: ExtraRinses = 0,
   pub readonly powered_seconds: Seconds = 0,
   restarts: Restarts = 0,
-  unseen_at_start_ml: Int,
   checkpoint: Checkpoint = Checkpoint {},
 }
   // **It ends.** Even if every stage runs as long as it may, and every retry that's left is used,
@@ -96,30 +96,26 @@ pub type Cycle {
   claim if @schedule.stage is :balance | :spin {
     @schedule.left <= @schedule.recipe.seconds(@schedule.stage)
   }
-  claim every method {
-    @schedule.quoted == old @schedule.quoted and @unseen_at_start_ml == old @unseen_at_start_ml
-  }
+  claim every method { @schedule.quoted == old @schedule.quoted }
   // Only a power cut counts toward `power_unsteady`.
   claim every method except [lose_power] { @restarts == old @restarts }
 
-pub Cycle is Bytes
+pub Cycle is Bytes { removed = ["unseen_at_start_ml"] }
 
 pub fn Cycle.new(program: Program, sensors: Sensors) -> Cycle {
   claim result.is_on_track() and result.outcome is :finished and result.schedule.delays.is_empty()
   claim result.restarts == 0
 
-  var cycle = Cycle { schedule: Schedule.new(program), unseen_at_start_ml: unseen_ml(sensors) }
+  var cycle = Cycle { schedule: Schedule.new(program) }
   cycle.take_checkpoint(sensors)
   cycle
 }
 
-// The water that has been metered, but doesn't show in the level.
-fn unseen_ml(sensors: Sensors) -> Int { sensors.metered_ml - sensors.level_ml }
-
-// This is only right while the load is being sensed, before anything is pumped out. Like the other
-// small helpers here, it's inline so that the proof that it can't overflow has its caller's facts.
-inline fn Cycle.soaked_ml(self, sensors: Sensors) -> Int {
-  unseen_ml(sensors) - @unseen_at_start_ml
+// Water that came in, hasn't left and doesn't show in the level is in the laundry, whichever cycle
+// put it there. Like the other small helpers here, this is inline so that the proof that it can't
+// overflow has its caller's facts.
+inline fn unseen_ml(sensors: Sensors) -> Int {
+  sensors.metered_ml - sensors.gone_ml - sensors.level_ml
 }
 
 pub fn Cycle.outputs(self, sensors: Sensors) -> Outputs {
@@ -142,10 +138,11 @@ pub fn Cycle.outputs(self, sensors: Sensors) -> Outputs {
 // Accounts for a second that has just been run. The cycle is over once no time remains.
 pub fn Cycle.review(edit self, sensors: Sensors) {
   proved require @is_on_track() and @schedule.left > 0
-  proved require @can_read(sensors) and @schedule.elapsed < max_count
+  proved require can_read(sensors) and @schedule.elapsed < max_count
   claim never panics except [counters.are_full]
   claim @is_on_track()
   claim (old self).may_lead_to(self, sensors)
+  claim @has_sensed(old self, sensors, @schedule.stage is not :sense, old @schedule.spent + 1)
   claim @powered_seconds == old @powered_seconds + 1
   claim @schedule.elapsed == old @schedule.elapsed + 1
   claim if @schedule.stage == old @schedule.stage and @schedule.stage is :sense | :stop {
@@ -169,11 +166,11 @@ pub fn Cycle.review(edit self, sensors: Sensors) {
 
 fn Cycle.react(edit self, sensors: Sensors) {
   proved require @is_on_track() and @checkpoint.spent < @schedule.spent
-  proved require @can_read(sensors)
+  proved require can_read(sensors)
   claim never panics except [counters.are_full]
   claim (old self).may_react_with(self, sensors)
 
-  if @schedule.stage is :sense and @soaked_ml(sensors) > max_soaked_ml {
+  if @schedule.stage is :sense and unseen_ml(sensors) > max_soaked_ml {
     @stop_early(:faulted(:overloaded))
   } else if @schedule.stage is :spin {
     @follow_imbalance(sensors)
@@ -187,7 +184,7 @@ fn Cycle.react(edit self, sensors: Sensors) {
 inline fn Cycle.move_on_if_due(edit self, sensors: Sensors) {
   proved require @has_decided()
   claim @is_on_track() and identical(@report(), (old self).report())
-  claim @schedule.elapsed == old @schedule.elapsed
+  claim @schedule.elapsed == old @schedule.elapsed and @has_load_of(old self)
   claim if old @schedule.left > 0 or old @schedule.upcoming.is_empty() {
     identical(self, old self)
   } else {
@@ -247,7 +244,7 @@ inline fn Cycle.shortfall(self, sensors: Sensors) -> (Job, Int)? {
   match @schedule.stage {
     // There's no telling how much more the laundry will take, so suppose the most.
     :sense if sensors.level_ml < sensing_level_ml =>
-      (:filling, sensing_level_ml - sensors.level_ml + max_soaked_ml - @soaked_ml(sensors))
+      (:filling, sensing_level_ml - sensors.level_ml + max_soaked_ml - unseen_ml(sensors))
     :sense => (:filling, 0)
     :fill => (:filling, recipe.wash_level_ml() - sensors.level_ml)
     :refill => (:filling, recipe.rinse_level_ml() - sensors.level_ml)
@@ -264,7 +261,7 @@ inline fn Cycle.take_checkpoint(edit self, sensors: Sensors) {
 fn Cycle.follow_job(edit self, job: Job, gap: Int, sensors: Sensors) {
   proved require @is_on_track() and not @is_overloaded(sensors)
   proved require @shortfall(sensors) == some((job, gap)) and @checkpoint.spent < @schedule.spent
-  proved require @can_read(sensors)
+  proved require can_read(sensors)
   claim never panics except [counters.are_full]
   claim (old self).may_react_with(self, sensors)
 
@@ -292,7 +289,7 @@ fn Cycle.complete_stage(edit self, sensors: Sensors) {
   proved require @is_on_track() and not @is_overloaded(sensors)
   proved require @schedule.left == 0 and @schedule.stage is not :spin
   proved require not @situation(sensors, is_time_up: true).is_job_undone()
-  proved require @can_read(sensors)
+  proved require can_read(sensors)
   claim never panics except [counters.are_full]
   claim (old self).may_react_with(self, sensors)
 
@@ -308,11 +305,11 @@ fn Cycle.fit_to_load(edit self, sensors: Sensors) {
   proved require @is_on_track() and not @is_overloaded(sensors)
   proved require @schedule.stage is :sense and @schedule.left == 0
   proved require sensors.level_ml >= sensing_level_ml
-  proved require @can_read(sensors)
+  proved require can_read(sensors)
   claim never panics except [counters.are_full]
   claim (old self).may_react_with(self, sensors)
 
-  soaked_ml = SoakedMl(@soaked_ml(sensors))
+  soaked_ml = SoakedMl(unseen_ml(sensors))
   @load_grams = soaked_ml * 100 / typical_absorbency
   recipe = Recipe { ..@schedule.recipe, soaked_ml }
   proof {

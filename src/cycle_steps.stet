@@ -5,16 +5,17 @@ part of cycle
 pub spec fn Cycle.is_on_track(self) -> Bool {
   @schedule.is_in_order()
     and (@outcome is :finished or @schedule.stage is :stop)
-    and (@schedule.stage is not :sense or @load_grams is none)
+    and (@schedule.stage is not :sense or @load_grams is none and @lasts_at_least(sensing_seconds))
     and (@schedule.stage is not :spin or @spin_rpm is not none)
-    and (@schedule.stage is not :stop or @has_time_to_brake())
+    and (@schedule.stage is not :stop or @lasts_at_least(braking_seconds))
     and @checkpoint.spent <= @schedule.spent
 }
 
-// The last stage is never cut so short that the drum could still be turning when it ends.
-spec fn Cycle.has_time_to_brake(self) -> Bool {
-  @schedule.spent + @schedule.left >= braking_seconds
-    and (@checkpoint.spent == 0 or @checkpoint.spent >= braking_seconds)
+// Sensing is never cut so short that the laundry could still be soaking when it ends, nor the last
+// stage so short that the drum could still be turning.
+spec fn Cycle.lasts_at_least(self, seconds: Int) -> Bool {
+  @schedule.spent + @schedule.left >= seconds
+    and (@checkpoint.spent == 0 or @checkpoint.spent >= seconds)
 }
 
 // This holds once it has reacted: if the stage is over, the next one is ready to begin.
@@ -35,6 +36,7 @@ pub spec fn Cycle.may_lead_to(self, after: Cycle, sensors: Sensors) -> Bool {
 spec fn Cycle.may_react_with(self, after: Cycle, sensors: Sensors) -> Bool {
   @situation(sensors, is_time_up: @schedule.left == 0).allows(after.report())
     and after.has_decided()
+    and after.has_sensed(self, sensors, after.schedule.left == 0, @schedule.spent)
     and after.schedule.stage == @schedule.stage
     and after.schedule.spent == @schedule.spent
     and after.schedule.elapsed == @schedule.elapsed
@@ -73,27 +75,38 @@ spec fn Cycle.has_only_moved(self, before: Cycle, reason: Reason) -> Bool {
   }
 }
 
+// The load is only set as sensing ends, from the water that's unseen once the level stands.
+spec fn Cycle.has_sensed(self, before: Cycle, sensors: Sensors, is_over: Bool, spent: Int) -> Bool {
+  if before.schedule.stage is not :sense { return @has_load_of(before) }
+  spec soaked_ml = exact_soaked_ml(sensors)
+  if @outcome is :faulted(:overloaded) { return soaked_ml > max_soaked_ml }
+  not is_over
+    or @outcome is :faulted(:fill_failed)
+    or spent >= sensing_seconds
+      and sensors.level_ml >= sensing_level_ml
+      and @schedule.recipe.soaked_ml == soaked_ml
+      and @load_grams is some(grams)
+      and grams == soaked_ml / 2
+}
+
 pub spec fn Cycle.has_load_of(self, before: Cycle) -> Bool {
   @load_grams == before.load_grams
     and @schedule.recipe.soaked_ml == before.schedule.recipe.soaked_ml
 }
 
 // These readings are ones that the controller's arithmetic can take.
-pub spec fn Cycle.can_read(self, sensors: Sensors) -> Bool {
-  sensors.level_ml <= sensors.metered_ml <= 2 * max_amount
+spec fn can_read(sensors: Sensors) -> Bool {
+  sensors.metered_ml <= 2 * max_amount
+    and exact_soaked_ml(sensors) >= 0
     and sensors.millicelsius >= 0
-    and if @schedule.stage is :sense {
-      0 <= @exact_soaked_ml(sensors.metered_ml, sensors.level_ml) <= 2 * max_amount
-    }
 }
 
 spec fn Cycle.is_overloaded(self, sensors: Sensors) -> Bool {
-  @schedule.stage is :sense
-    and @exact_soaked_ml(sensors.metered_ml, sensors.level_ml) > max_soaked_ml
+  @schedule.stage is :sense and exact_soaked_ml(sensors) > max_soaked_ml
 }
 
-pub spec fn Cycle.exact_soaked_ml(self, metered_ml: Int, level_ml: Int) -> Int {
-  metered_ml - level_ml - @unseen_at_start_ml
+spec fn exact_soaked_ml(sensors: Sensors) -> Int {
+  sensors.metered_ml - sensors.gone_ml - sensors.level_ml
 }
 
 spec fn Cycle.situation(self, sensors: Sensors, is_time_up: Bool) -> Situation {
@@ -102,7 +115,7 @@ spec fn Cycle.situation(self, sensors: Sensors, is_time_up: Bool) -> Situation {
     is_time_up,
     is_last_rinse: @schedule.stage is :rinse and not @schedule.upcoming.has(:rinse),
     recipe: @schedule.recipe,
-    soaked_ml: @exact_soaked_ml(sensors.metered_ml, sensors.level_ml),
+    soaked_ml: exact_soaked_ml(sensors),
     sensors,
     before: @report(),
   }

@@ -17,7 +17,7 @@ const valve_watts = 8
 const pump_watts = 40
 
 // Laundry soaks faster than the inlet runs, so the level only rises once the laundry is saturated.
-const soak_ml_per_second = 250
+pub const soak_ml_per_second = 250
 const wring_ml_per_second = 120
 
 pub const motor_rpm_per_second = 20
@@ -48,6 +48,7 @@ pub data Outputs { rpm: Rpm = 0, inlet: Bool = false, pump: Bool = false, heater
 pub data Sensors {
   level_ml: Amount,
   metered_ml: Amount,
+  gone_ml: Amount,  // All that has been pumped out, or was still unseen when the drum was unloaded.
   millicelsius: Int,
   suds_ppm: Int,
   imbalance_grams: Int,
@@ -86,6 +87,7 @@ pub fn Hardware.sensors(self) -> Sensors {
   Sensors {
     level_ml: @tub.level_ml,
     metered_ml: @tub.metered_ml,
+    gone_ml: @tub.gone_ml,
     millicelsius: @tub.millicelsius(),
     suds_ppm: @tub.suds_ppm(),
     imbalance_grams: @imbalance_grams,

@@ -61,6 +61,9 @@ pub fn Program.stages(self) -> List<Stage> {
 // Sensing is done once the level stands this high.
 pub const sensing_level_ml = 5_000
 
+// This is long enough for the heaviest load to soak, even if the level stands from the start.
+pub const sensing_seconds = 180
+
 // Laundry that soaks up more than this is too heavy to wash.
 pub const max_soaked_ml = 30_000
 pub type SoakedMl = Int where 0 <= it <= max_soaked_ml
@@ -86,7 +89,7 @@ pub fn Recipe.seconds(self, stage: Stage) -> Int {
   // The inlet is shut a second late at worst, so a level can be this much over its mark.
   overshoot_ml = inlet_ml_per_second
   match stage {
-    :sense => 180
+    :sense => sensing_seconds
     :fill => (@wash_level_ml() - sensing_level_ml).ceil_div(inlet_ml_per_second)
     :heat => {
       water_ml = @wash_level_ml() + overshoot_ml + @soaked_ml

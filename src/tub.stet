@@ -14,7 +14,7 @@ pub type Tub {
   pub readonly level_ml: Amount = 0,    // Free water, which the pump can reach.
   pub readonly soaked_ml: Amount = 0,   // Water that the laundry holds.
   pub readonly metered_ml: Amount = 0,  // All that has ever come from the tap.
-  gone_ml: Amount = 0,                  // All that has been pumped out, or left in wet laundry.
+  pub readonly gone_ml: Amount = 0,     // All that has been pumped out, or left in wet laundry.
   heat_joules: Amount = 0,              // Counted from the temperature of the tap.
   soap_microliters: Amount = 0,
 }

@@ -4,10 +4,11 @@ import ./counters { max_count }
 import ./cycle { Cycle, max_cycle_seconds }
 import ./hardware {
   braking_seconds, Condition, Hardware, motor_rpm_per_second, Outputs, Part, Sensors, sill_ml,
+  soak_ml_per_second,
 }
 import ./laundry { Garment }
 import ./name { Name }
-import ./program { Program }
+import ./program { Program, sensing_level_ml }
 import ./refusal { Refusal }
 import ./schedule { Seconds }
 import ./speed { tumbling_rpm }
@@ -77,14 +78,17 @@ pub Washer is Bytes
 // The body is where the controller supposes it to be.
 spec fn keeps_pace(hardware: Hardware, cycle: Cycle) -> Bool {
   match cycle.schedule.stage {
-    // Nothing has been wrung out or pumped away yet.
-    :sense => hardware.rpm <= tumbling_rpm
-      and 0
-        <= cycle.exact_soaked_ml(hardware.tub.metered_ml, hardware.tub.level_ml)
-        <= hardware.tub.soaked_ml
+    :sense => hardware.rpm <= tumbling_rpm and has_soaked_for(hardware, cycle.schedule.spent)
     :stop => hardware.rpm <= max(braking_seconds - cycle.schedule.spent, 0) * motor_rpm_per_second
     else => true
   }
+}
+
+// If the level stands, the laundry is saturated, or has been soaking at full speed all this time.
+spec fn has_soaked_for(hardware: Hardware, seconds: Int) -> Bool {
+  hardware.tub.level_ml < sensing_level_ml
+    or hardware.tub.soaked_ml == hardware.laundry.capacity_ml()
+    or hardware.tub.soaked_ml >= seconds * soak_ml_per_second
 }
 
 pub fn Washer.new() -> Washer { Washer {} }
@@ -275,6 +279,10 @@ fn run_second(edit hardware: Hardware, edit run: Run) {
 
   before = read_meters(hardware)
   hardware.run_second(run.cycle.outputs(hardware.sensors()))
+  prove if hardware.has_power and run.cycle.schedule.stage is :sense {
+    has_soaked_for(hardware, run.cycle.schedule.spent + 1)
+  }
+
   run.used = run.used.plus(read_meters(hardware).minus(before))
   if hardware.has_power { run.cycle.review(hardware.sensors()) } else { run.cycle.wait_for_power() }
 }
