@@ -238,3 +238,18 @@ test "a load that holds exactly 30 liters can be washed twice" {
     expect receipt.contains(`"sensed_load_grams":15000,`) and receipt.contains(`"load_size":2348`)
   }
 }
+
+test "a mended pump and a sound heater aren't blamed for the water that was left standing" {
+  var state = loaded_with(100, "t 75 400")
+  send_all(edit state, ["PART pump dead"])
+  expect run_cycle(edit state, "ann rinse 0").contains(`"fault":"drain_failed"`)
+  expect ask(state, "STATUS").at("level_ml").int() == 27_000
+
+  send_all(edit state, ["PART pump ok"])
+  chosen = each("spin", "hot")
+  receipt = run_cycle(edit state, "ann {chosen} 0")
+  expect receipt.contains(`"state":"finished"`)
+  expect not receipt.contains("slow_drain") and not receipt.contains("slow_heat")
+  if chosen == "hot" { expect receipt.contains(`"sensed_load_grams":15000,`) }
+  send_all(edit state, ["OPEN"])
+}

@@ -603,3 +603,29 @@ test "whatever came before, a load is sensed as it would be if it were dry" (
   expect (wet.cycle.outcome is :faulted(:overloaded))
     == (dry.cycle.outcome is :faulted(:overloaded))
 }
+
+// Each start of an overloaded load wets it a little more, until it holds 48 liters. A spin then
+// wrings three quarters of that out, which is the most that can ever stand in the tub.
+fn flooded() -> Washer {
+  var washer = started(:rinse, [(100, 120, 400)])
+  washer.run_out()
+  while washer.hardware.tub.soaked_ml < 48_000 {
+    washer.act(:start(:rinse, 0))
+    washer.run_out()
+  }
+
+  washer.act(:start(:spin, 0))
+  washer.meet_trouble(:spin, 0, :kill(:pump))
+  washer.run_out()
+  washer.set_condition(:pump, :ok)
+  washer
+}
+
+test "a cycle that's canceled at once has time to drain the fullest tub" {
+  var washer = flooded()
+  expect washer.hardware.tub.level_ml == 36_000
+  washer.act(:start(each(Program.cotton, :spin), 0))
+  washer.cancel()
+  expect washer.finish().reasons() == [:stopped_early]
+  expect washer.hardware.door is :closed
+}
