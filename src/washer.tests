@@ -525,31 +525,38 @@ test "whenever a part dies and is mended, no job is given up while its part is w
 type Twelfth = Int where 1 <= it <= 1_000
 type Mishap = cancel | cut_power(Wait) | kill(Part)
 
-// A cycle with twelve more garments, which may meet trouble so many seconds into a stage.
+// A mishap, so many seconds after a stage begins.
+type Trouble = (Stage, Wait, Mishap)
+
+// A cycle, perhaps with twelve more garments.
 type EarlierCycle {
   unloads_first: Bool,
   added: (Twelfth, Absorbency)?,
   program: Program,
   detergent_ml: DetergentMl,
-  trouble: (Stage, Wait, Mishap)?,
+  trouble: Trouble?,
 }
 
 type History = List<EarlierCycle> where 1 <= it.size <= 3
 
-fn Washer.run_out(edit self) {
-  if @run is not none { _ = @finish() }
-}
+// Runs the cycle to its end, which may come before the trouble does.
+fn Washer.finish_despite(edit self, trouble: Trouble?) -> Run {
+  (stage, seconds, mishap) = trouble else return @finish()
+  while @cycle().schedule.stage != stage {
+    if @tick() is some(receipt) { return receipt }
+  }
 
-// Does nothing if the cycle ends first.
-fn Washer.meet_trouble(edit self, stage: Stage, seconds: Wait, mishap: Mishap) {
-  @act(:wait_for_stage(stage))
-  @act(:wait(seconds))
-  if @run is none { return }
+  for _ in 0..seconds {
+    if @tick() is some(receipt) { return receipt }
+  }
+
   match mishap {
     :cancel => @cancel()
     :cut_power(length) => @act(:cut_power(length))
     :kill(part) => @set_condition(part, :dead)
   }
+
+  @finish()
 }
 
 // The washer is left idle, with its parts mended.
@@ -567,11 +574,7 @@ fn washer_after(history: History) -> Washer {
     }
 
     washer.act(:start(earlier.program, earlier.detergent_ml))
-    if earlier.trouble is some((stage, seconds, mishap)) {
-      washer.meet_trouble(stage, seconds, mishap)
-    }
-
-    washer.run_out()
+    _ = washer.finish_despite(earlier.trouble)
     for part in Part.all { washer.set_condition(part, :ok) }
   }
 
@@ -608,15 +611,14 @@ test "whatever came before, a load is sensed as it would be if it were dry" (
 // wrings three quarters of that out, which is the most that can ever stand in the tub.
 fn flooded() -> Washer {
   var washer = started(:rinse, [(100, 120, 400)])
-  washer.run_out()
+  _ = washer.finish()
   while washer.hardware.tub.soaked_ml < 48_000 {
     washer.act(:start(:rinse, 0))
-    washer.run_out()
+    _ = washer.finish()
   }
 
   washer.act(:start(:spin, 0))
-  washer.meet_trouble(:spin, 0, :kill(:pump))
-  washer.run_out()
+  _ = washer.finish_despite((:spin, 0, :kill(:pump)))
   washer.set_condition(:pump, :ok)
   washer
 }
@@ -628,4 +630,53 @@ test "a cycle that's canceled at once has time to drain the fullest tub" {
   washer.cancel()
   expect washer.finish().reasons() == [:stopped_early]
   expect washer.hardware.door is :closed
+}
+
+fn Run.blames(self, part: Part) -> Bool {
+  (reason, fault) = match part {
+    :inlet => (Reason.slow_fill, cycle.Fault.fill_failed)
+    :pump => (Reason.slow_drain, cycle.Fault.drain_failed)
+    :heater => (Reason.slow_heat, cycle.Fault.heat_failed)
+  }
+
+  @delay(reason) != 0 or @cycle.outcome == :faulted(fault)
+}
+
+test "whatever came before, a part that's sound throughout a cycle is never blamed" (
+  history: History,
+  program: Program,
+  weakened: Part?,
+  trouble: Trouble?,
+) {
+  set_time_limit(120s)
+  var washer = washer_after(history)
+  if weakened is some(part) { washer.set_condition(part, :weak) }
+  washer.act(:start(program, 0))
+  receipt = washer.finish_despite(trouble)
+  for part in Part.all {
+    is_killed = trouble is some((_, _, :kill(killed))) and killed == part
+    if weakened != part and not is_killed { expect not receipt.blames(part) }
+  }
+}
+
+// Drawn histories seldom leave much water standing, so this tries every way to.
+test "wherever the pump died, the next cycle allows for the water, and senses the same load" {
+  set_time_limit(120s)
+  pile: Pile = each((0, 1, 0), (20, 200, 200), (20, 375, 400))
+  var washer = started(:quick, [pile])
+  washer.run_until(each(Stage.sense, :wash, :rinse, :spin))
+  washer.run_for(20)
+  washer.set_condition(:pump, :dead)
+  if each(false, true) { washer.cancel() }
+  _ = washer.finish()
+  washer.set_condition(:pump, :ok)
+
+  program = each(Program.all)
+  washer.act(:start(program, 0))
+  receipt = washer.finish()
+  expect Part.all.all(part => not receipt.blames(part))
+
+  dry = receipt_for(program, [pile])
+  expect receipt.cycle.load_grams == dry.cycle.load_grams
+  expect receipt.delay(:load_size) == dry.delay(:load_size)
 }
