@@ -19,6 +19,7 @@ SPEC.md is a brief, so these were decided here. Each is the owner's to change.
 6. What the server has confirmed is never lost, even if the server crashes.
 7. The sensed load, and whether it's `overloaded`, depend on the laundry in the drum, and not on how
    wet it was at the start.
+8. Sound parts are never blamed for a delay or a fault, whatever came before the cycle.
 
 ## Other rules
 - There's no sign-in. Any caller may run a cycle under any roommate's name, or break the machine.
@@ -46,6 +47,9 @@ SPEC.md is a brief, so these were decided here. Each is the owner's to change.
   it.
 - A late job is only given up if its part is dead, or its stage has run for as long as it may.
 - Laundry stays in the drum, wet and perhaps soapy, until `UNLOAD` takes it and its water away.
+- The quote allows for standing water, and `load_size` is what it would be without any. The washer
+  can't yet tell how much of that water the laundry will soak up, so it allows time to heat all that
+  could stand above the wash level. That time is spent even if it isn't needed.
 - An empty drum may be run, garments may share a name, and any program takes detergent.
 - An idle washer uses nothing, and water doesn't cool or evaporate. So laundry that's still hot from
   a canceled cycle can make the next wash warmer than its program.

@@ -84,7 +84,8 @@ That limits the speed:
 If the program's speed isn't allowed, it retumbles. After three retumbles it settles for any spin
 that's safe, and after six it gives up.
 
-`finish_at` is always `quoted_finish_at` plus the `delays`:
+The quote allows for any water that's standing in the tub. `finish_at` is always `quoted_finish_at`
+plus the `delays`:
 
 | Delay | Why |
 |-|-|
@@ -164,7 +165,7 @@ data folder. They take the store's word that it keeps its rows.
 that's charged is on a receipt, and each roommate's totals move with their receipts.
 
 **Only tested:** the physics, including the sensors and what each part draws; how long each stage is
-planned to take; that sound parts aren't blamed for a dry load's delays; that a
+planned to take; that sound parts are never blamed, whatever came before; that a
 spin slows for good; that the other commands and the queries don't panic; the protocol, and the rest
 of its replies; the pace of the running clock; and that confirmed commands survive a crash.
 

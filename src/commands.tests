@@ -251,5 +251,9 @@ test "a mended pump and a sound heater aren't blamed for the water that was left
   expect receipt.contains(`"state":"finished"`)
   expect not receipt.contains("slow_drain") and not receipt.contains("slow_heat")
   if chosen == "hot" { expect receipt.contains(`"sensed_load_grams":15000,`) }
+  if chosen == "spin" {
+    expect receipt.contains(`"started_at":25200,"quoted_finish_at":25720,`)
+  }
+
   send_all(edit state, ["OPEN"])
 }

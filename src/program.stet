@@ -1,7 +1,8 @@
 // The programs on the dial, and how long each stage should take a healthy machine.
 import ./hardware { heater_watts, inlet_ml_per_second, pump_ml_per_second }
+import ./laundry { max_capacity_ml }
 import ./speed { Rpm }
-import ./tub { joules_per_liter_degree, tap_millicelsius }
+import ./tub { Amount, joules_per_liter_degree, tap_millicelsius }
 
 pub table Program | celsius: Int | wash_seconds: Int | rpm: Rpm | spin_seconds: Int {
   quick           | 30           | 480               | 1_000    | 240
@@ -70,19 +71,30 @@ pub type SoakedMl = Int where 0 <= it <= max_soaked_ml
 
 pub const average_soaked_ml = 8_000
 
+// The tub is never fuller than when a spin has wrung out the wettest load, with the pump dead.
+pub type StandingMl = Int where 0 <= it <= max_capacity_ml * 3 / 4
+
+// The water that earlier cycles left in the tub and in the laundry.
+pub data Leftover { standing_ml: StandingMl = 0, soaked_ml: Amount = 0 }
+
 // A program, fitted to a load.
 pub data Recipe {
   program: Program,
   soaked_ml: SoakedMl = average_soaked_ml,  // Until it's sensed, this is a guess.
   is_spin_slowed: Bool = false,
+  leftover: Leftover = Leftover {},
 }
 
-pub fn Recipe.wash_level_ml(self) -> Int { 6_000 + @soaked_ml / 4 }
+pub fn Recipe.wash_level_ml(self) -> Int { wash_level_for(@soaked_ml) }
+
+fn wash_level_for(soaked_ml: Amount) -> Int { 6_000 + soaked_ml / 4 }
 
 pub fn Recipe.rinse_level_ml(self) -> Int { 12_000 + @soaked_ml / 2 }
 
 pub fn Recipe.millicelsius(self) -> Int { @program.celsius * 1_000 }
 
+// The time for leftover water doesn't depend on the load that's sensed, so all of it is in the
+// quote, and none in `load_size`.
 pub fn Recipe.seconds(self, stage: Stage) -> Int {
   claim 1 <= result <= stage.max_seconds
 
@@ -92,25 +104,40 @@ pub fn Recipe.seconds(self, stage: Stage) -> Int {
     :sense => sensing_seconds
     :fill => (@wash_level_ml() - sensing_level_ml).ceil_div(inlet_ml_per_second)
     :heat => {
-      water_ml = @wash_level_ml() + overshoot_ml + @soaked_ml
-      rise = @millicelsius() - tap_millicelsius
-      1 + water_ml * rise * joules_per_liter_degree / (heater_watts * 1_000_000)
+      // The load holds at least what it did at the start, so its wash level is at least this.
+      lowest_level_ml = wash_level_for(@leftover.soaked_ml) + overshoot_ml
+      surplus_ml = @leftover.standing_ml - lowest_level_ml
+      @heating_seconds(@wash_level_ml() + overshoot_ml + @soaked_ml)
+        + if surplus_ml > 0 { @heating_seconds(surplus_ml) } else { 0 }
     }
     // The heaviest load is washed half as long again as an empty drum.
     :wash =>
       max(1, @program.wash_seconds + @program.wash_seconds * @soaked_ml / (2 * max_soaked_ml))
-    :drain => (@rinse_level_ml() + overshoot_ml).ceil_div(pump_ml_per_second)
+    // Water that stands high has kept the door locked on the same load. So once that has soaked
+    // and been sensed, the water is no higher than its rinse level. Only `spin` drains before then.
+    :drain => max(
+      draining_seconds(@rinse_level_ml() + overshoot_ml),
+      if @program is :spin { draining_seconds(@leftover.standing_ml) } else { 0 },
+    )
     :refill => @rinse_level_ml().ceil_div(inlet_ml_per_second)
     :rinse | :balance | :retumble => stage.max_seconds
     :spin => @program.spin_seconds + if @is_spin_slowed { 120 } else { 0 }
-    :stop => 100
+    // A cancel can skip to this with all the leftover water still standing.
+    :stop => max(100, draining_seconds(@leftover.standing_ml))
   }
 }
+
+fn Recipe.heating_seconds(self, water_ml: Int) -> Int {
+  rise = @millicelsius() - tap_millicelsius
+  1 + water_ml * rise * joules_per_liter_degree / (heater_watts * 1_000_000)
+}
+
+fn draining_seconds(level_ml: Int) -> Int { level_ml.ceil_div(pump_ml_per_second) }
 
 // No stage is quicker for a heavier load.
 pub proof fn heavier_is_no_quicker(light: Recipe, heavy: Recipe, stages: [Stage]) {
   require light.program == heavy.program, light.is_spin_slowed == heavy.is_spin_slowed
-  require light.soaked_ml <= heavy.soaked_ml
+  require light.leftover == heavy.leftover, light.soaked_ml <= heavy.soaked_ml
 
   claim stages.sum(stage => light.seconds(stage)) <= stages.sum(stage => heavy.seconds(stage))
 }

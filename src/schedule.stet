@@ -2,7 +2,7 @@
 // has to be given a reason.
 import bytes { Bytes }
 import ./counters { max_count }
-import ./program { Program, Recipe, Stage }
+import ./program { Leftover, Program, Recipe, Stage }
 
 pub type Reason =
   | load_size  // The load isn't the average one. This is negative for a light load.
@@ -46,10 +46,10 @@ pub spec fn Schedule.is_rest_in_order(self) -> Bool {
   }
 }
 
-pub fn Schedule.new(program: Program) -> Schedule {
+pub fn Schedule.new(program: Program, leftover: Leftover = Leftover {}) -> Schedule {
   claim result.is_in_order()
 
-  recipe = Recipe { program }
+  recipe = Recipe { program, leftover }
   var upcoming = program.stages()
   quoted = upcoming.sum(stage => recipe.seconds(stage))
   first = upcoming.remove(0)

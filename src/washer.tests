@@ -680,3 +680,21 @@ test "wherever the pump died, the next cycle allows for the water, and senses th
   expect receipt.cycle.load_grams == dry.cycle.load_grams
   expect receipt.delay(:load_size) == dry.delay(:load_size)
 }
+
+test "wet laundry in an empty tub is quoted the same time as dry" {
+  program = each(Program.all)
+  var washer = started(:cotton, [(20, 375, 400)])
+  _ = washer.finish_despite((:wash, 0, :cancel))
+  washer.act(:start(program, 0))
+  expect washer.cycle().schedule.quoted == started(program, []).cycle().schedule.quoted
+}
+
+test "the time for standing water doesn't hide a weak part" {
+  (part, program) = each((Part.pump, Program.spin), (:heater, :quick))
+  var washer = started(:rinse, [(20, 375, 400)])
+  _ = washer.finish_despite((:rinse, 0, :kill(:pump)))
+  washer.set_condition(:pump, :ok)
+  washer.set_condition(part, :weak)
+  washer.act(:start(program, 0))
+  expect washer.finish().blames(part)
+}
