@@ -257,3 +257,29 @@ test "a mended pump and a sound heater aren't blamed for the water that was left
 
   send_all(edit state, ["OPEN"])
 }
+
+test "nobody pays to rinse out detergent that another roommate never used" {
+  var state = loaded_with(20, "t 200 200")
+  match each("canceled", "spun", "never filled") {
+    "canceled" => send_all(edit state, ["START ann cotton 500", "CANCEL", "ADVANCE 200"])
+    "spun" => _ = run_cycle(edit state, "ann spin 500")
+    else => {
+      send_all(edit state, ["PART inlet dead"])
+      expect run_cycle(edit state, "ann cotton 200").contains(`"fault":"fill_failed"`)
+      send_all(edit state, ["PART inlet ok"])
+    }
+  }
+
+  send_all(edit state, ["OPEN", "UNLOAD"])
+  add_laundry(edit state, 20, "t 200 200")
+  receipt = run_cycle(edit state, "bo quick 0")
+  expect receipt.contains(`"extra_rinses":0,`) and receipt.contains(`"water_ml":48000,`)
+}
+
+test "detergent stays in wet laundry, and is still there for the next cycle" {
+  var state = loaded_with(20, "t 200 200")
+  send_all(edit state, ["START ann cotton 500", "ADVANCE 200", "CANCEL", "ADVANCE 200"])
+  expect ask(state, "STATUS").at("suds_ppm").int() == 31_250
+  send_all(edit state, ["START ann rinse 0"])
+  expect ask(state, "STATUS").at("suds_ppm").int() == 31_250
+}
