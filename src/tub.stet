@@ -16,7 +16,7 @@ pub type Tub {
   pub readonly metered_ml: Amount = 0,  // All that has ever come from the tap.
   pub readonly gone_ml: Amount = 0,     // All that has been pumped out, or left in wet laundry.
   heat_joules: Amount = 0,              // Counted from the temperature of the tap.
-  soap_microliters: Amount = 0,
+  pub readonly soap_microliters: Amount = 0,
 }
   // The water meter is honest: it shows the water that's here, plus the water that has left.
   claim @metered_ml - @gone_ml == @level_ml + @soaked_ml

@@ -124,6 +124,13 @@ pub fn Washer.start(edit self, take order: Order) -> Int {
     identical(self, old self)
   }
 
+  // A cycle has its own detergent, and an earlier one's only if there's water to have carried it.
+  claim if succeeds {
+    spec before = old @hardware.tub
+    spec carried = if before.level_ml + before.soaked_ml > 0 { before.soap_microliters } else { 0 }
+    @hardware.tub.soap_microliters == carried + old order.detergent_ml * 1_000
+  }
+
   if @run is not none { fail Refusal.busy }
   @hardware.lock_door()
   @hardware.add_detergent(order.detergent_ml)

@@ -698,3 +698,23 @@ test "the time for standing water doesn't hide a weak part" {
   washer.act(:start(program, 0))
   expect washer.finish().blames(part)
 }
+
+test "once the tub is drained and unloaded, a cycle rinses and uses water as on a new washer" (
+  history: History,
+  program: Program,
+  detergent_ml: DetergentMl,
+) {
+  set_time_limit(120s)
+  var washer = washer_after(history)
+  if washer.hardware.tub.level_ml > 0 {
+    washer.act(:start(:spin, 0))
+    _ = washer.finish()
+  }
+
+  washer.act(:reload(List.filled(10, (400, 200))))
+  washer.act(:start(program, detergent_ml))
+  receipt = washer.finish()
+  first = receipt_for(program, washer.piles(), detergent_ml)
+  expect receipt.cycle.extra_rinses == first.cycle.extra_rinses
+  expect receipt.used.water_ml == first.used.water_ml
+}
