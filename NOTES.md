@@ -1,10 +1,7 @@
 # Notes
 
 ## Open questions
-SPEC.md is a brief, so these were decided here. Each is the owner's to change.
-- **Who pays for detergent that's left in the tub?** The next roommate, in extra rinses. It stays,
-  even through `UNLOAD`, after a cycle that took in no water, and `suds_ppm` is 0 while the tub is
-  dry. It could instead stay in the drawer, and be dropped when its cycle ends.
+There are none.
 
 ## Rules that must always hold
 1. The door is never unlocked while the drum is turning or the water is above the sill, even during
@@ -20,6 +17,8 @@ SPEC.md is a brief, so these were decided here. Each is the owner's to change.
 7. The sensed load, and whether it's `overloaded`, depend on the laundry in the drum, and not on how
    wet it was at the start.
 8. Sound parts are never blamed for a delay or a fault, whatever came before the cycle.
+9. Once the tub is drained and the laundry is unloaded, no earlier cycle adds to the next one's rinses
+   or water.
 
 ## Other rules
 - There's no sign-in. Any caller may run a cycle under any roommate's name, or break the machine.
@@ -47,6 +46,9 @@ SPEC.md is a brief, so these were decided here. Each is the owner's to change.
   it.
 - A late job is only given up if its part is dead, or its stage has run for as long as it may.
 - Laundry stays in the drum, wet and perhaps soapy, until `UNLOAD` takes it and its water away.
+- Detergent that has met no water is thrown away when its cycle ends, however it ends. Detergent
+  that's in wet laundry or standing water stays with that water. It mixes with any that's there at
+  `START`, even if the cycle is canceled at once.
 - The quote allows for standing water, and `load_size` is what it would be without any. The washer
   can't yet tell how much of that water the laundry will soak up, so it allows time to heat all that
   could stand above the wash level. That time is spent even if it isn't needed.

@@ -132,6 +132,9 @@ second. That a million cycles stay under them is only worked out by hand.
 at the start, and the cycle is fitted to that. Laundry that can hold over 30 liters is never washed or
 rinsed after sensing, and no other is called `overloaded`.
 
+**A cycle that starts with no water** in the tub or the laundry has only its own detergent. Any other
+also has what was left in that water.
+
 **Each delay and fault has its cause,** going by what the sensors showed in that second:
 - A retumble or a slow spin is only added for a load that's too lopsided for its program, and an
   extra rinse for suds in the last rinse. Each retumble is listed as 75 seconds, and a slow spin
@@ -165,7 +168,7 @@ data folder. They take the store's word that it keeps its rows.
 that's charged is on a receipt, and each roommate's totals move with their receipts.
 
 **Only tested:** the physics, including the sensors and what each part draws; how long each stage is
-planned to take; that sound parts are never blamed, whatever came before; that a
+planned to take; that sound parts are never blamed, whatever came before; that draining and unloading leave nothing for the next cycle to rinse out; that a
 spin slows for good; that the other commands and the queries don't panic; the protocol, and the rest
 of its replies; the pace of the running clock; and that confirmed commands survive a crash.
 

@@ -48,7 +48,12 @@ pub fn Tub.fill(edit self, ml: Amount) {
 
 pub fn Tub.heat(edit self, joules: Amount) { @heat_joules += joules }
 
-pub fn Tub.add_detergent(edit self, ml: Amount) { @soap_microliters += ml * 1_000 }
+// Each cycle begins with this, so detergent that the last one never wetted is thrown away here.
+// Nothing shows it or wets it between cycles, and this covers a washer that was saved with some.
+pub fn Tub.add_detergent(edit self, ml: Amount) {
+  if @water_ml() == 0 { @soap_microliters = 0 }
+  @soap_microliters += ml * 1_000
+}
 
 // Lets the laundry take up as much as `max_ml`, until it holds `capacity_ml`.
 pub fn Tub.soak(edit self, max_ml: Amount, capacity_ml: Int) {
