@@ -1,4 +1,6 @@
 // These tests run whole cycles, and look at the machine as a roommate would.
+import bytes
+import codec
 import ./laundry { Absorbency, Grams }
 import ./program { Stage }
 import ./schedule { Reason }
@@ -717,4 +719,35 @@ test "once the tub is drained and unloaded, a cycle rinses and uses water as on 
   first = receipt_for(program, washer.piles(), detergent_ml)
   expect receipt.cycle.extra_rinses == first.cycle.extra_rinses
   expect receipt.used.water_ml == first.used.water_ml
+}
+
+// ## Washers that an earlier build saved
+
+fn read_saved(base64: Str) -> Washer {
+  saved = codec.from_base64(base64) else panic("it's base64")
+  bytes.try_decode<Washer>(saved) else panic("a saved washer didn't open")
+}
+
+test "detergent that was saved in a dry tub isn't rinsed out at the next roommate's cost" {
+  // This has run `spin` on an empty drum, with 500 ml.
+  var washer = read_saved(
+    "hQdk/pw6qTKuRrLgAYIraunGABqMCAKJlCmoL/FGXXDclg3qDvMY/G/8AIaFGw8qsFxsbViMP7sAAAAAABog"
+      + "oQeB9glgAcAruxqMCAIAg8sRXsdE+MCbUcCbUcCbUQEZ5AE="
+  )
+  expect washer.hardware.tub.soap_microliters == 500_000
+  washer.act(:start(:quick, 0))
+  expect washer.finish().cycle.extra_rinses == 0
+}
+
+test "a cycle that was saved as it sensed wet laundry senses all of it" {
+  // This has rinsed a garment of 1,000 g that holds 2 liters, and is 5 seconds into `quick`.
+  var washer = read_saved(
+    "hQdk/pw6qTKuRrKFyATYXbtjjHc2nYIraunGGegDGYcBAoMiW09bW4VDYW5uwIU0ABncBIrGI84r3SybUupl"
+      + "CIHi087eK+Si9gAF4IKWJ9hpABm4iIgTBXcSDROWJ7F7qo1Ozzr+GfwIwCZXbcCi08D6EMCYZcCC4cAaicDM"
+      + "2MCC4cAaicDM2MCC4cBxCsAN0cC24QWDDypPW1q/GUAfwIU0AAVgGK/AQtsA4AAZmDoCgitq6cYZmDoaQXIC"
+      + "iZQpqC/xRl1w3JYN6g7zGPxv/ACGhRsPKrBcbG1YjD+7ABmABxkANxmAPgAAgfYJoQIeZ1bR4IPAFS8Z3zAZ"
+      + "6AMYyEV0aGluZwHAhY4ayHMCGDKDyxFex0T4wJtRwJtRwJtRBBnhBA=="
+  )
+  receipt = washer.finish()
+  expect receipt.cycle.load_grams == 1_000 and not receipt.blames(:heater)
 }
