@@ -70,7 +70,7 @@ spec fn Cycle.has_just_stopped(self, before: Cycle, outcome: Outcome) -> Bool {
 }
 
 spec fn Cycle.has_only_moved(self, before: Cycle, reason: Reason) -> Bool {
-  @extra_rinses == before.extra_rinses and every other: Reason {
+  @extra_rinses == before.extra_rinses and @has_load_of(before) and every other: Reason {
     other == reason or @schedule.delay(other) == before.schedule.delay(other)
   }
 }

@@ -92,6 +92,7 @@ fn describe_run(turn: Run) -> CycleReply {
   }
 
   claim result.roommate == turn.order.roommate and result.used == turn.used
+  claim result.sensed_load_grams == turn.cycle.load_grams
 
   schedule = turn.cycle.schedule
   remaining = schedule.remaining()

@@ -120,6 +120,8 @@ pub fn Washer.start(edit self, take order: Order) -> Int {
       and run.order == old order
       and run.cycle.schedule.delays.is_empty()
       and run.cycle.outcome is :finished
+      and run.cycle.load_grams is none
+      and (run.cycle.schedule.stage is :sense or run.order.program is :spin)
   } else {
     identical(self, old self)
   }
