@@ -17,8 +17,8 @@ There are none.
 7. The sensed load, and whether it's `overloaded`, depend on the laundry in the drum, and not on how
    wet it was at the start.
 8. Sound parts are never blamed for a delay or a fault, whatever came before the cycle.
-9. Once the tub is drained and the laundry is unloaded, no earlier cycle adds to the next one's rinses
-   or water.
+9. Once the tub is drained and the laundry is unloaded, no earlier cycle adds to the next one's
+   rinses or water.
 
 ## Other rules
 - There's no sign-in. Any caller may run a cycle under any roommate's name, or break the machine.
@@ -52,6 +52,8 @@ There are none.
 - The quote allows for standing water, and `load_size` is what it would be without any. The washer
   can't yet tell how much of that water the laundry will soak up, so it allows time to heat all that
   could stand above the wash level. That time is spent even if it isn't needed.
+- A cycle that was running when the server was upgraded keeps the plan that it had, even if that
+  left out some water.
 - An empty drum may be run, garments may share a name, and any program takes detergent.
 - An idle washer uses nothing, and water doesn't cool or evaporate. So laundry that's still hot from
   a canceled cycle can make the next wash warmer than its program.

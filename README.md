@@ -71,11 +71,11 @@ send `ADVANCE 0` until it gets `OK`, and then look at `STATUS` or `DRUM` before 
 | `spin` | | 1,400 | drain, balance, spin, stop |
 
 The controller has no scale. It counts all the water that the laundry holds, whichever cycle put it
-there, supposes that laundry holds twice its weight, and fits the water levels and the times to that.
-`spin` senses nothing, so it takes an overloaded load too.
+there, supposes that laundry holds twice its weight, and fits the water levels and the times to
+that. `spin` senses nothing, so it takes an overloaded load too.
 
-At 100 rpm the garments cling to the drum, and the controller measures how much weight is off center.
-That limits the speed:
+At 100 rpm the garments cling to the drum, and the controller measures how much weight is off
+center. That limits the speed:
 
 | Imbalance up to | 600 g | 1,200 g | 1,800 g | 3,000 g | more |
 |-|-|-|-|-|-|
@@ -128,9 +128,10 @@ disk allow. That proof stops where a number grows too large to count, such as th
 seconds or the water meter at a billion liters. Those limits, in src/counters.stet, are checked each
 second. That a million cycles stay under them is only worked out by hand.
 
-**The sensed load** is half the weight of the water that the garments can hold, however wet they were
-at the start, and the cycle is fitted to that. Laundry that can hold over 30 liters is never washed or
-rinsed after sensing, and no other is called `overloaded`.
+**The sensed load** is half the weight of the water that the garments can hold, however wet they
+were at the start, and the cycle is fitted to that. Every program but `spin` begins by sensing.
+Laundry that can hold over 30 liters goes from there to the last stage, and no other is called
+`overloaded`.
 
 **A cycle that starts with no water** in the tub or the laundry has only its own detergent. Any other
 also has what was left in that water.
@@ -168,9 +169,10 @@ data folder. They take the store's word that it keeps its rows.
 that's charged is on a receipt, and each roommate's totals move with their receipts.
 
 **Only tested:** the physics, including the sensors and what each part draws; how long each stage is
-planned to take; that sound parts are never blamed, whatever came before; that draining and unloading leave nothing for the next cycle to rinse out; that a
-spin slows for good; that the other commands and the queries don't panic; the protocol, and the rest
-of its replies; the pace of the running clock; and that confirmed commands survive a crash.
+planned to take; that sound parts are never blamed, whatever came before; that draining and
+unloading leave nothing for the next cycle to rinse out; that a spin slows for good; that the other
+commands and the queries don't panic; the protocol, and the rest of its replies; the pace of the
+running clock; and that confirmed commands survive a crash.
 
 ## The code
 From the inside out, in src/:
