@@ -19,6 +19,17 @@ There are none.
 8. Sound parts are never blamed for a delay or a fault, whatever came before the cycle.
 9. Once the tub is drained and the laundry is unloaded, no earlier cycle adds to the next one's
    rinses or water.
+10. While the power is on, a cycle's `delay` events add up to its `delays`, reason by reason. The
+    finish never moves untold.
+11. Every cycle has one `started` event and, once it's over, one `ended`. Their meters differ by just
+    what its receipt charges.
+12. No change is saved without its events, and no event is told before it's saved. A crash never
+    alters one, or gives its id to another.
+13. The history never stops a cycle or refuses a command, and a wait for it holds up no other caller,
+    nor the clock, nor a shutdown.
+
+Rules 10 and 11 count events that have been dropped, and leave out a cycle that was already running
+when the washer first got a history.
 
 ## Other rules
 - There's no sign-in. Any caller may run a cycle under any roommate's name, or break the machine.
@@ -59,3 +70,11 @@ There are none.
   a canceled cycle can make the next wash warmer than its program.
 - While the disk can't be written, or the server is held up for over a second, the simulated clock
   stands still, and doesn't make that time up.
+- The events are the same whether time passes by one `ADVANCE`, by many, or by the running clock.
+- When several delays change in one second, each `finish_at` counts only those told so far.
+- A stage that starts over, or a fault that's found again, makes no event. Nor does a power cut of no
+  seconds make a `delay`, unless there's spinning to do over.
+- A washer that was saved before there was a history tells only what happens from then on. If that
+  was in a power cut, the cut's `delay` has just the seconds since, but the true `finish_at`.
+- A shutdown ends a wait early, with an empty list. A caller who has closed only their sending side
+  still gets their reply.
