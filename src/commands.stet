@@ -6,13 +6,14 @@ import ./state { State }
 // Returns the reply.
 pub fn run(edit state: State, command: Command) -> Text {
   match command {
-    :open_door => state.washer.open_door()
-    :close_door => state.washer.close_door()
-    :load(garment) => state.washer.load(garment)
-    :unload => state.washer.unload()
-    :set_condition(part, condition) => state.washer.set_condition(part, condition)
-    :set_power(is_on) => state.washer.set_power(is_on)
-    :cancel => state.washer.cancel()
+    :open_door => state.operate(washer => washer.open_door())
+    :close_door => state.operate(washer => washer.close_door())
+    :load(garment) => state.operate(washer => washer.load(garment))
+    :unload => state.operate(washer => washer.unload())
+    :set_condition(part, condition) =>
+      state.operate(washer => washer.set_condition(part, condition))
+    :set_power(is_on) => state.operate(washer => washer.set_power(is_on))
+    :cancel => state.operate(washer => washer.cancel())
     :start(order) => return "OK {state.start(order)}"
     :advance(seconds) => {
       state.advance(seconds)

@@ -93,7 +93,7 @@ test "a new machine's status" {
   expect send(edit state, "STATUS")
     == `OK {"now":0,"has_power":true,"door":"open","rpm":0,"imbalance_grams":0,"level_ml":0,`
       + `"celsius":15,"suds_ppm":0,"parts":{"inlet":"ok","pump":"ok","heater":"ok"},`
-      + `"meters":{"water_ml":0,"energy_joules":0},"cycle":null}`
+      + `"meters":{"water_ml":0,"energy_joules":0},"cycle":null,"last_event":0}`
 }
 
 test "a cycle is reported as it runs, and then in a receipt" {
@@ -282,4 +282,76 @@ test "detergent stays in wet laundry, and is still there for the next cycle" {
   expect ask(state, "STATUS").at("suds_ppm").int() == 31_250
   send_all(edit state, ["START ann rinse 0"])
   expect ask(state, "STATUS").at("suds_ppm").int() == 31_250
+}
+
+// ## The history
+
+// An event as its id, its time, its kind and then its own fields, with its meters left out.
+fn event_line(event: json.Node) -> Text {
+  var words: List<Text> = [event.at("id").json(), "at"]
+  for member in event.entries() {
+    if member.name is not "id" | "meters" { words.push(member.value.json().replace(`"`, "")) }
+  }
+
+  words.join(" ")
+}
+
+// One reply's events.
+fn told(state: State, after: Int) -> List<Text> {
+  var lines = List<Text>()
+  reply = ask(state, "EVENTS {after}")
+  for event in reply.at("events").items() { lines.push(event_line(event)) }
+  lines
+}
+
+test "a new washer has no events, and a request that's refused or changes nothing makes none" {
+  var state = State.new()
+  expect send(edit state, "EVENTS 0") == `OK {"events":[],"last_event":0}`
+  expect send(edit state, "EVENTS 1") == "ERR no_such_event"
+  for line in ["EVENTS", "EVENTS x", "EVENTS -1", "EVENTS 0 61", "EVENTS 0 1 1"] {
+    expect send(edit state, line) == "ERR bad_arguments"
+  }
+
+  send_all(edit state, ["OPEN", "UNLOAD", "POWER on", "PART pump ok"])
+  expect send(edit state, "CANCEL") == "ERR not_running"
+  send_all(edit state, ["ADVANCE 100"])
+  expect ask(state, "STATUS").at("last_event").int() == 0
+
+  send_all(edit state, ["LOAD sock 40 200"])
+  expect send(edit state, "EVENTS 0")
+    == `OK {"events":[{"id":1,"at":100,"kind":"loaded","meters":{"water_ml":0,"energy_joules":0},`
+      + `"name":"sock","grams":40,"absorbency":200}],"last_event":1}`
+}
+
+test "what's done to an idle washer is told" {
+  state = state_after([
+    "LOAD sock 40 200",
+    "LOAD rug 900 0",
+    "ADVANCE 5",
+    "POWER off",
+    "UNLOAD",
+    "CLOSE",
+    "ADVANCE 5",
+    "PART heater weak",
+    "POWER on",
+    "OPEN",
+  ])
+  expect told(state, 1) == [
+    "2 at 0 loaded rug 900 0",
+    "3 at 5 power false",
+    "4 at 5 unloaded 2",
+    "5 at 5 door closed",
+    "6 at 10 part heater weak",
+    "7 at 10 power true",
+    "8 at 10 door open",
+  ]
+  expect ask(state, "STATUS").at("last_event").int() == 8
+}
+
+test "a reply has the next 100 events at most" {
+  state = loaded_with(100, "sock 30 100")
+  first = told(state, 0)
+  expect first.size == 100 and first[99] == "100 at 0 loaded sock 30 100"
+  expect ask(state, "EVENTS 0").at("last_event").int() == 101
+  expect told(state, 100) == ["101 at 0 door closed"] and told(state, 101) == []
 }

@@ -2,8 +2,8 @@
 // These limits say where that is. A million cycles, which is all that can be recorded, reach
 // neither.
 
-// For the clock, the energy meter and the count of times that laundry has clung, which are only
-// added to.
+// For the clock, the energy meter, the events' ids and the count of times that laundry has clung,
+// which are only added to.
 pub const max_count = 1_000_000_000_000_000_000
 
 // For the tub's milliliters, joules and microliters, which are multiplied too.

@@ -39,6 +39,14 @@ pub table Condition | percent: Amount {
 
 pub data Parts { inlet: Condition = :ok, pump: Condition = :ok, heater: Condition = :ok }
 
+pub fn Parts.condition(self, part: Part) -> Condition {
+  match part {
+    :inlet => @inlet
+    :pump => @pump
+    :heater => @heater
+  }
+}
+
 // What a part that's rated at `full` delivers.
 fn Condition.scale(self, full: Amount) -> Amount { full * @percent / 100 }
 

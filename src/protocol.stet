@@ -11,7 +11,7 @@ type AdvanceSeconds = Int where 0 <= it <= 86_400
 
 pub type Request = query(Query) | command(Command)
 
-pub type Query = status | drum | receipt(id: Int) | totals
+pub type Query = status | drum | receipt(id: Int) | totals | events(after: Int)
 
 pub type Command =
   | open_door
@@ -31,6 +31,7 @@ pub fn parse(line: [u8]) -> Request {
     ["DRUM"] => :query(:drum)
     ["RECEIPT", id] => :query(:receipt(parse_number(id)))
     ["TOTALS"] => :query(:totals)
+    ["EVENTS", after] => :query(:events(parse_number(after)))
     ["OPEN"] => :command(:open_door)
     ["CLOSE"] => :command(:close_door)
     ["LOAD", name, grams, absorbency] => :command(:load(parse_garment(name, grams, absorbency)))
@@ -53,8 +54,8 @@ pub fn parse(line: [u8]) -> Request {
 }
 
 fn is_command(word: Str) -> Bool {
-  word is "STATUS" | "DRUM" | "RECEIPT" | "TOTALS" | "OPEN" | "CLOSE" | "LOAD" | "UNLOAD" | "START"
-    | "ADVANCE" | "CANCEL" | "POWER" | "PART"
+  word is "STATUS" | "DRUM" | "RECEIPT" | "TOTALS" | "EVENTS" | "OPEN" | "CLOSE" | "LOAD" | "UNLOAD"
+    | "START" | "ADVANCE" | "CANCEL" | "POWER" | "PART"
 }
 
 fn parse_garment(name: Str, grams: Str, absorbency: Str) -> Garment {

@@ -1,7 +1,9 @@
 // The requests that only read, and the JSON that they reply with.
 import json { Json }
 import ./cycle { Outcome }
+import ./events { Event }
 import ./hardware { Hardware, Parts }
+import ./history { History }
 import ./laundry { degrees_per_sector }
 import ./protocol { Query }
 import ./refusal { Refusal }
@@ -12,9 +14,10 @@ import ./washer { Run, Usage, Washer }
 // Returns the reply.
 pub fn run(state: State, query: Query) -> Text {
   body = match query {
-    :status => json.encode(describe_washer(state.washer))
+    :status => json.encode(describe_washer(state.washer, state.history.last_id))
     :drum => json.encode(describe_drum(state.washer.hardware))
     :totals => json.encode(describe_totals(state))
+    :events(after) => json.encode(describe_events(state.history, after))
     :receipt(id) => {
       receipt = state.receipts.get(id) else fail Refusal.no_such_receipt
       json.encode(describe_run(receipt))
@@ -38,11 +41,12 @@ data StatusReply {
   parts: Parts,
   meters: Usage,
   cycle: CycleReply?,
+  last_event: Int,
 }
 
 StatusReply is Json { writes_null = true }
 
-fn describe_washer(washer: Washer) -> StatusReply {
+fn describe_washer(washer: Washer, last_event: Int) -> StatusReply {
   sensors = washer.hardware.sensors()
   StatusReply {
     now: washer.now,
@@ -56,6 +60,7 @@ fn describe_washer(washer: Washer) -> StatusReply {
     parts: washer.hardware.parts,
     meters: washer.meters(),
     cycle: washer.run.map(describe_run),
+    last_event,
   }
 }
 
@@ -191,4 +196,34 @@ fn describe_drum(hardware: Hardware) -> DrumReply {
   }
 
   DrumReply { garments }
+}
+
+// ## What happened
+
+data EventsReply { events: List<json.RawJson>, last_event: Int }
+
+EventsReply is Json
+
+fn describe_events(history: History, after: Int) -> EventsReply {
+  events = history.page(after).map(((id, event)) => describe_event(id, event))
+  EventsReply { events, last_event: history.last_id }
+}
+
+fn describe_event(id: Int, event: Event) -> json.RawJson {
+  reply = json.object()
+    .put("id", id)
+    .put("at", event.at)
+    .text("kind", event.change.name)
+    .put("meters", event.meters)
+  described = match event.change {
+    :power(has_power) => reply.put("has_power", has_power)
+    :part(part, condition) => reply.text("part", part.name).text("condition", condition.name)
+    :loaded(garment) => reply.text("name", garment.name)
+      .put("grams", garment.grams)
+      .put("absorbency", garment.absorbency)
+    :unloaded(garments) => reply.put("garments", garments)
+    :door(door) => reply.text("door", door.name)
+  }
+
+  described.finish_raw()
 }

@@ -10,4 +10,5 @@ pub type Refusal =
   | busy  // A cycle is running.
   | not_running
   | no_such_receipt
+  | no_such_event
   | records_full  // There's no room to record another cycle, or another roommate.

@@ -2,6 +2,8 @@
 import server/saved_state
 import server/store
 import ./counters
+import ./events { Event, Snapshot }
+import ./history { History }
 import ./name { Name }
 import ./refusal { Refusal }
 import ./schedule { Seconds }
@@ -14,7 +16,8 @@ const max_roommates = 1_000
 pub data Tab { cycles: Int = 0, used: Usage = Usage {} }
 
 pub type State {
-  pub washer: Washer = Washer.new(),
+  pub readonly washer: Washer = Washer.new(),  // Each change to it is followed by `tell`.
+  pub readonly history: History = History.new(),
   pub readonly receipts: store.Table<Int, Run> = store.Table(max_rows: max_receipts),
   pub readonly tabs: store.Table<Name, Tab> = store.Table(max_rows: max_roommates),
 }
@@ -129,7 +132,17 @@ pub fn State.start(edit self, take order: Order) -> Int {
     @tabs.insert(order.roommate, Tab {})
   }
 
-  @washer.start(order)
+  before = Snapshot.of(@washer)
+  id = @washer.start(order)
+  @tell(before)
+  id
+}
+
+// Carries out one command that neither starts a cycle nor takes any time.
+pub inline fn State.operate(edit self, command: fn(edit Washer) fails Refusal) {
+  before = Snapshot.of(@washer)
+  command(edit @washer)
+  @tell(before)
 }
 
 pub inline fn State.advance(edit self, seconds: Seconds) {
@@ -140,7 +153,16 @@ pub inline fn State.advance(edit self, seconds: Seconds) {
     invariant if (old self).adds_up() { @adds_up() }
     invariant if (old self).is_all_filed() { @is_all_filed() }
 
-    if @washer.tick() is some(receipt) { @file(receipt) }
+    before = Snapshot.of(@washer)
+    ended = @washer.tick()
+    @tell(before)
+    if ended is some(receipt) { @file(receipt) }
+  }
+}
+
+fn State.tell(edit self, before: Snapshot) {
+  for change in events.changes_since(before, @washer) {
+    @history.add(Event { at: @washer.now, meters: @washer.meters(), change })
   }
 }
 

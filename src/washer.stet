@@ -1,5 +1,6 @@
 // The whole machine: its body, the cycle that's running in it, and the simulated clock.
 import bytes { Bytes }
+import json { Json }
 import ./counters { max_count }
 import ./cycle { Cycle, max_cycle_seconds }
 import ./hardware {
@@ -18,7 +19,7 @@ pub type DetergentMl = Int where 0 <= it <= 500
 
 pub data Order { roommate: Name, program: Program, detergent_ml: DetergentMl }
 
-pub data Usage { water_ml: Int = 0, energy_joules: Int = 0 }
+pub data Usage is Json { water_ml: Int = 0, energy_joules: Int = 0 }
 
 pub fn Usage.plus(self, more: Usage) -> Usage {
   Usage { water_ml: @water_ml + more.water_ml, energy_joules: @energy_joules + more.energy_joules }

@@ -1,0 +1,28 @@
+// The saved events. Their ids count from 1, with no gaps.
+import server/store
+import ./counters { max_count }
+import ./events { Event }
+import ./refusal { Refusal }
+
+const page_size = 100
+
+pub type History {
+  pub readonly last_id: Int = 0,
+  pub readonly events: store.Table<Int, Event> = store.Table(),
+}
+
+pub History is store.Tables
+
+pub fn History.new() -> History { History {} }
+
+pub fn History.add(edit self, take event: Event) {
+  if @last_id >= max_count { counters.are_full() }
+  @last_id += 1
+  @events.put(@last_id, event)
+}
+
+// Returns the next events after this id, each with its own.
+pub fn History.page(self, after: Int) -> List<(Int, Event)> {
+  if after > @last_id { fail Refusal.no_such_event }
+  @events.all().after(after).limit(page_size).to_list()
+}
