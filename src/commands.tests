@@ -355,3 +355,47 @@ test "a reply has the next 100 events at most" {
   expect ask(state, "EVENTS 0").at("last_event").int() == 101
   expect told(state, 100) == ["101 at 0 door closed"] and told(state, 101) == []
 }
+
+fn meters_at(state: State, id: Int) -> (Int, Int) {
+  reply = ask(state, "EVENTS {id - 1}")
+  meters = reply.at("events").item(0).at("meters")
+  (meters.at("water_ml").int(), meters.at("energy_joules").int())
+}
+
+test "a cycle is told from its start to its end, however the time is divided" {
+  var state = state_after(["CLOSE", "START ann spin 0"])
+  seconds = each(600, 1)
+  for _ in 0..600 / seconds { send_all(edit state, ["ADVANCE {seconds}"]) }
+  expect told(state, 0) == [
+    "1 at 0 door closed",
+    "2 at 0 started 1 ann spin 484",
+    "3 at 0 stage 1 drain",
+    "4 at 0 door locked",
+    "5 at 54 stage 1 balance",
+    "6 at 84 stage 1 spin",
+    "7 at 384 stage 1 stop",
+    "8 at 484 ended 1 finished",
+    "9 at 484 door closed",
+  ]
+  expect [5, 6, 7, 8].map(id => meters_at(state, id))
+    == [(0, 2_160), (0, 4_660), (0, 129_260), (0, 133_260)]
+}
+
+test "a fault is told when it's named or replaced, but not when it's found again" {
+  (heater, faults) = each(("ok", "drain_failed"), ("dead", "heat_failed drain_failed"))
+  state = state_after([
+    "PART pump dead",
+    "PART heater {heater}",
+    "CLOSE",
+    "START ann quick 0",
+    "ADVANCE 86400",
+  ])
+  named = told(state, 0).filter_map(line => line.cut_text(" fault 1 ").1.map(name => copy name))
+  expect named.join(" ") == faults
+}
+
+test "a cancel is only told if it takes effect" {
+  (seconds, count) = each((383, 1), (384, 0))
+  state = state_after(["CLOSE", "START ann spin 0", "ADVANCE {seconds}", "CANCEL", "CANCEL"])
+  expect told(state, 0).count(line => line.ends_with("canceled 1")) == count
+}

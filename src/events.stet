@@ -1,9 +1,12 @@
 // What an app is told. The events of a command or a second are found by comparing the washer with a
 // snapshot from just before it, so whatever changes nothing makes none.
+import ./cycle { Fault, Outcome }
 import ./hardware { Condition, Door, Part, Parts }
 import ./laundry { Garment }
+import ./name { Name }
+import ./program { Program, Stage }
 import ./schedule { Seconds }
-import ./washer { Usage, Washer }
+import ./washer { Run, Usage, Washer }
 
 pub data Event { at: Seconds, meters: Usage, change: Change }
 
@@ -12,10 +15,17 @@ pub type Change =
   | part(part: Part, condition: Condition)
   | loaded(garment: Garment)
   | unloaded(garments: Int)
+  | started(cycle: Int, roommate: Name, program: Program, finish_at: Int)
+  | canceled(cycle: Int)
+  | fault(cycle: Int, fault: Fault)
+  | stage(cycle: Int, stage: Stage)
+  | ended(cycle: Int, outcome: Outcome)
   | door(door: Door)
 
 // One is taken for every second, so it holds nothing that has to be allocated.
-pub data Snapshot { has_power: Bool, parts: Parts, garments: Size, door: Door }
+pub data Snapshot { has_power: Bool, parts: Parts, garments: Size, door: Door, cycle: Progress? }
+
+pub data Progress { outcome: Outcome, stage: Stage }
 
 pub fn Snapshot.of(washer: Washer) -> Snapshot {
   hardware = washer.hardware
@@ -24,11 +34,17 @@ pub fn Snapshot.of(washer: Washer) -> Snapshot {
     parts: hardware.parts,
     garments: hardware.laundry.items.size,
     door: hardware.door,
+    cycle: washer.run.map(Progress.of),
   }
 }
 
-// What one command or one second has changed, in the order that it's told.
-pub fn changes_since(before: Snapshot, washer: Washer) -> List<Change> {
+fn Progress.of(run: Run) -> Progress {
+  Progress { outcome: run.cycle.outcome, stage: run.cycle.schedule.stage }
+}
+
+// What one command or one second has changed, in the order that it's told. `ended` is the cycle
+// that it ended, which the washer no longer has.
+pub fn changes_since(before: Snapshot, washer: Washer, ended: Run?) -> List<Change> {
   hardware = washer.hardware
   var changes = List<Change>()
   if hardware.has_power != before.has_power { changes.push(:power(hardware.has_power)) }
@@ -40,6 +56,28 @@ pub fn changes_since(before: Snapshot, washer: Washer) -> List<Change> {
   items = hardware.laundry.items
   if items.size > before.garments { changes.push(:loaded(items[before.garments].garment)) }
   if items.size < before.garments { changes.push(:unloaded(before.garments - items.size)) }
+  if washer.run is some(run) { add_progress(edit changes, before.cycle, run) }
+  if ended is some(run) {
+    add_progress(edit changes, before.cycle, run)
+    changes.push(:ended(run.id, run.cycle.outcome))
+  }
+
   if hardware.door != before.door { changes.push(:door(hardware.door)) }
   changes
+}
+
+fn add_progress(edit changes: List<Change>, earlier: Progress?, run: Run) {
+  after = Progress.of(run)
+  before = earlier else {
+    finish_at = run.started_at + run.cycle.schedule.quoted
+    changes.push(:started(run.id, run.order.roommate, run.order.program, finish_at))
+    return changes.push(:stage(run.id, after.stage))
+  }
+
+  if after.outcome != before.outcome {
+    if after.outcome is :canceled { changes.push(:canceled(run.id)) }
+    if after.outcome is :faulted(fault) { changes.push(:fault(run.id, fault)) }
+  }
+
+  if after.stage != before.stage { changes.push(:stage(run.id, after.stage)) }
 }

@@ -222,6 +222,14 @@ fn describe_event(id: Int, event: Event) -> json.RawJson {
       .put("grams", garment.grams)
       .put("absorbency", garment.absorbency)
     :unloaded(garments) => reply.put("garments", garments)
+    :started(cycle, roommate, program, finish_at) => reply.put("cycle", cycle)
+      .text("roommate", roommate)
+      .text("program", program.name)
+      .put("finish_at", finish_at)
+    :canceled(cycle) => reply.put("cycle", cycle)
+    :fault(cycle, fault) => reply.put("cycle", cycle).text("fault", fault.name)
+    :stage(cycle, stage) => reply.put("cycle", cycle).text("stage", stage.name)
+    :ended(cycle, outcome) => reply.put("cycle", cycle).text("state", outcome_name(outcome))
     :door(door) => reply.text("door", door.name)
   }
 

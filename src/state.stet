@@ -155,13 +155,13 @@ pub inline fn State.advance(edit self, seconds: Seconds) {
 
     before = Snapshot.of(@washer)
     ended = @washer.tick()
-    @tell(before)
+    @tell(before, ended)
     if ended is some(receipt) { @file(receipt) }
   }
 }
 
-fn State.tell(edit self, before: Snapshot) {
-  for change in events.changes_since(before, @washer) {
+fn State.tell(edit self, before: Snapshot, ended: Run? = none) {
+  for change in events.changes_since(before, @washer, ended) {
     @history.add(Event { at: @washer.now, meters: @washer.meters(), change })
   }
 }
