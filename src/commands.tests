@@ -399,3 +399,89 @@ test "a cancel is only told if it takes effect" {
   state = state_after(["CLOSE", "START ann spin 0", "ADVANCE {seconds}", "CANCEL", "CANCEL"])
   expect told(state, 0).count(line => line.ends_with("canceled 1")) == count
 }
+
+test "README.md's example is told in 32 events" {
+  var state = state_after(["LOAD jeans 700 150", "LOAD towel 600 300", "LOAD shirt 200 150"])
+  send_all(edit state, ["CLOSE", "START ann cotton 250"])
+  expect send(edit state, "OPEN") == "ERR door_locked"
+  send_all(edit state, ["ADVANCE 7200", "RECEIPT 1", "OPEN", "UNLOAD"])
+  expect told(state, 0).filter(line => line.contains("delay")) == [
+    "8 at 180 delay 1 load_size -517 3858",
+    "18 at 3202 delay 1 extra_rinse 294 4152",
+    "24 at 3572 delay 1 retumble 75 4227",
+  ]
+  expect told(state, 28) == [
+    "29 at 4227 ended 1 finished",
+    "30 at 4227 door closed",
+    "31 at 7200 door open",
+    "32 at 7200 unloaded 3",
+  ]
+  expect meters_at(state, 8) == (8_200, 13_279) and meters_at(state, 29) == (50_800, 1_517_022)
+}
+
+test "spinning that's lost is told at a power cut, and the wait when the power is back" {
+  var state =
+    state_after(["CLOSE", "START ann spin 0", "ADVANCE 200", "POWER off", "ADVANCE 86400"])
+  expect told(state, 6)
+    == ["7 at 200 power false", "8 at 200 delay 1 power_cut 146 630", "9 at 200 stage 1 balance"]
+
+  send_all(edit state, ["POWER off", "POWER on", "ADVANCE 600"])
+  expect told(state, 9) == [
+    "10 at 86600 power true",
+    "11 at 86600 delay 1 power_cut 86400 87030",
+    "12 at 86630 stage 1 spin",
+    "13 at 86930 stage 1 stop",
+    "14 at 87030 ended 1 finished",
+    "15 at 87030 door closed",
+  ]
+  expect ask(state, "RECEIPT 1").at("delays").at("power_cut").int() == 86_546
+}
+
+test "a cut in the balance is no new stage, and the fourth is told as a fault" {
+  var state = state_after(["CLOSE", "START ann spin 0", "ADVANCE 64"])
+  for _ in 0..4 { send_all(edit state, ["POWER off", "POWER on"]) }
+  expect told(state, 5) == [
+    "6 at 64 power false",
+    "7 at 64 delay 1 power_cut 10 494",
+    "8 at 64 power true",
+    "9 at 64 power false",
+    "10 at 64 power true",
+    "11 at 64 power false",
+    "12 at 64 power true",
+    "13 at 64 power false",
+    "14 at 64 fault 1 power_unsteady",
+    "15 at 64 delay 1 stopped_early -330 164",
+    "16 at 64 stage 1 stop",
+    "17 at 64 power true",
+  ]
+}
+
+test "a door that stays locked after a cycle has no event, then or at the next start" {
+  var state = state_after(["CLOSE", "START bo quick 0", "ADVANCE 100", "PART pump dead"])
+  send_all(edit state, ["CANCEL", "CANCEL", "ADVANCE 600"])
+  expect send(edit state, "OPEN") == "ERR door_locked"
+  expect told(state, 4) == [
+    "5 at 100 part pump dead",
+    "6 at 100 canceled 1",
+    "7 at 100 delay 1 stopped_early -2100 200",
+    "8 at 100 stage 1 stop",
+    "9 at 200 fault 1 drain_failed",
+    "10 at 200 ended 1 faulted",
+  ]
+  expect meters_at(state, 10) == (5_000, 11_391)
+
+  send_all(edit state, ["PART pump ok", "START ann spin 0"])
+  expect told(state, 10)
+    == ["11 at 700 part pump ok", "12 at 700 started 2 ann spin 1184", "13 at 700 stage 2 drain"]
+}
+
+test "delays that change in one second are told alphabetically, each moving the finish" {
+  var state = loaded_with(30, "t 200 400")
+  send_all(edit state, ["PART inlet weak", "START bo rinse 0", "ADVANCE 300"])
+  expect told(state, 35) == [
+    "36 at 180 delay 1 slow_fill 170 1094",
+    "37 at 290 delay 1 load_size 67 1161",
+    "38 at 290 delay 1 slow_fill -60 1101",
+    "39 at 290 stage 1 refill",
+  ]
+}

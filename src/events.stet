@@ -1,11 +1,12 @@
 // What an app is told. The events of a command or a second are found by comparing the washer with a
 // snapshot from just before it, so whatever changes nothing makes none.
+import arrays
 import ./cycle { Fault, Outcome }
 import ./hardware { Condition, Door, Part, Parts }
 import ./laundry { Garment }
 import ./name { Name }
 import ./program { Program, Stage }
-import ./schedule { Seconds }
+import ./schedule { Reason, Seconds }
 import ./washer { Run, Usage, Washer }
 
 pub data Event { at: Seconds, meters: Usage, change: Change }
@@ -18,6 +19,7 @@ pub type Change =
   | started(cycle: Int, roommate: Name, program: Program, finish_at: Int)
   | canceled(cycle: Int)
   | fault(cycle: Int, fault: Fault)
+  | delay(cycle: Int, reason: Reason, seconds: Int, finish_at: Int)
   | stage(cycle: Int, stage: Stage)
   | ended(cycle: Int, outcome: Outcome)
   | door(door: Door)
@@ -25,7 +27,10 @@ pub type Change =
 // One is taken for every second, so it holds nothing that has to be allocated.
 pub data Snapshot { has_power: Bool, parts: Parts, garments: Size, door: Door, cycle: Progress? }
 
-pub data Progress { outcome: Outcome, stage: Stage }
+// A cycle as it has been told. Its `delays` are in the order of `Reason.all`.
+pub data Progress { outcome: Outcome, stage: Stage, delays: [Int; 9] }
+
+const reasons_by_name: List<Reason> = Reason.all.sorted_by(reason => reason.name)
 
 pub fn Snapshot.of(washer: Washer) -> Snapshot {
   hardware = washer.hardware
@@ -34,12 +39,17 @@ pub fn Snapshot.of(washer: Washer) -> Snapshot {
     parts: hardware.parts,
     garments: hardware.laundry.items.size,
     door: hardware.door,
-    cycle: washer.run.map(Progress.of),
+    cycle: washer.run.map(run => Progress.of(run, washer.waited)),
   }
 }
 
-fn Progress.of(run: Run) -> Progress {
-  Progress { outcome: run.cycle.outcome, stage: run.cycle.schedule.stage }
+// The seconds that it has waited for power are left out, so they show as one delay when that's
+// back.
+fn Progress.of(run: Run, waited: Seconds) -> Progress {
+  schedule = run.cycle.schedule
+  var delays = arrays.map(Reason.all, reason => schedule.delay(reason))
+  delays[Int(Reason.power_cut)] -= waited
+  Progress { outcome: run.cycle.outcome, stage: schedule.stage, delays }
 }
 
 // What one command or one second has changed, in the order that it's told. `ended` is the cycle
@@ -56,9 +66,9 @@ pub fn changes_since(before: Snapshot, washer: Washer, ended: Run?) -> List<Chan
   items = hardware.laundry.items
   if items.size > before.garments { changes.push(:loaded(items[before.garments].garment)) }
   if items.size < before.garments { changes.push(:unloaded(before.garments - items.size)) }
-  if washer.run is some(run) { add_progress(edit changes, before.cycle, run) }
+  if washer.run is some(run) { add_progress(edit changes, before.cycle, run, washer.waited) }
   if ended is some(run) {
-    add_progress(edit changes, before.cycle, run)
+    add_progress(edit changes, before.cycle, run, washer.waited)
     changes.push(:ended(run.id, run.cycle.outcome))
   }
 
@@ -66,17 +76,24 @@ pub fn changes_since(before: Snapshot, washer: Washer, ended: Run?) -> List<Chan
   changes
 }
 
-fn add_progress(edit changes: List<Change>, earlier: Progress?, run: Run) {
-  after = Progress.of(run)
+fn add_progress(edit changes: List<Change>, earlier: Progress?, run: Run, waited: Seconds) {
+  after = Progress.of(run, waited)
+  quoted_finish_at = run.started_at + run.cycle.schedule.quoted
   before = earlier else {
-    finish_at = run.started_at + run.cycle.schedule.quoted
-    changes.push(:started(run.id, run.order.roommate, run.order.program, finish_at))
+    changes.push(:started(run.id, run.order.roommate, run.order.program, quoted_finish_at))
     return changes.push(:stage(run.id, after.stage))
   }
 
   if after.outcome != before.outcome {
     if after.outcome is :canceled { changes.push(:canceled(run.id)) }
     if after.outcome is :faulted(fault) { changes.push(:fault(run.id, fault)) }
+  }
+
+  var finish_at = quoted_finish_at + before.delays.sum()
+  for reason in reasons_by_name {
+    seconds = after.delays[Int(reason)] - before.delays[Int(reason)]
+    finish_at += seconds
+    if seconds != 0 { changes.push(:delay(run.id, reason, seconds, finish_at)) }
   }
 
   if after.stage != before.stage { changes.push(:stage(run.id, after.stage)) }

@@ -228,6 +228,10 @@ fn describe_event(id: Int, event: Event) -> json.RawJson {
       .put("finish_at", finish_at)
     :canceled(cycle) => reply.put("cycle", cycle)
     :fault(cycle, fault) => reply.put("cycle", cycle).text("fault", fault.name)
+    :delay(cycle, reason, seconds, finish_at) => reply.put("cycle", cycle)
+      .text("reason", reason.name)
+      .put("seconds", seconds)
+      .put("finish_at", finish_at)
     :stage(cycle, stage) => reply.put("cycle", cycle).text("stage", stage.name)
     :ended(cycle, outcome) => reply.put("cycle", cycle).text("state", outcome_name(outcome))
     :door(door) => reply.text("door", door.name)

@@ -38,6 +38,7 @@ pub type Washer {
   pub readonly run: Run? = none,
   pub readonly charged: Usage = Usage {},  // The total of the receipts that `tick` has returned.
   pub readonly runs_started: Int = 0,
+  pub readonly waited: Seconds = 0,  // By the running cycle, in a power cut that isn't over.
 }
   // **The meters** show exactly what's on the receipts, plus what the running cycle has used.
   claim @hardware.tub.metered_ml - @charged.water_ml == (@run?.used.water_ml else 0)
@@ -174,6 +175,7 @@ pub fn Washer.set_power(edit self, is_on: Bool) {
 
   is_cut = @hardware.has_power and not is_on
   @hardware.set_power(is_on)
+  if is_on { @waited = 0 }
   if edit @run is some(run) {
     if is_cut { run.cycle.lose_power(@hardware.sensors()) }
   }
@@ -224,9 +226,10 @@ pub fn Washer.tick(edit self) -> Run? {
     @hardware.door is :closed and @hardware.tub.level_ml == 0
   }
 
-  if @now >= max_count or not @hardware.has_room_to_count() { counters.are_full() }
+  if max(@now, @waited) >= max_count or not @hardware.has_room_to_count() { counters.are_full() }
   @now += 1
   if edit @run is some(run) {
+    if not @hardware.has_power { @waited += 1 }
     run_second(edit @hardware, edit run)
     if run.cycle.schedule.remaining() > 0 { return none }
   } else {
