@@ -1,6 +1,5 @@
 // What an app is told. The events of a command or a second are found by comparing the washer with a
 // snapshot from just before it, so whatever changes nothing makes none.
-import arrays
 import ./cycle { Fault, Outcome }
 import ./hardware { Condition, Door, Part, Parts }
 import ./laundry { Garment }
@@ -47,7 +46,8 @@ pub fn Snapshot.of(washer: Washer) -> Snapshot {
 // back.
 fn Progress.of(run: Run, waited: Seconds) -> Progress {
   schedule = run.cycle.schedule
-  var delays = arrays.map(Reason.all, reason => schedule.delay(reason))
+  var delays = [0; 9]
+  for reason, seconds in schedule.delays { delays[Int(reason)] = seconds }
   delays[Int(Reason.power_cut)] -= waited
   Progress { outcome: run.cycle.outcome, stage: schedule.stage, delays }
 }
@@ -84,6 +84,7 @@ fn add_progress(edit changes: List<Change>, earlier: Progress?, run: Run, waited
     return changes.push(:stage(run.id, after.stage))
   }
 
+  if after == before { return }  // Most seconds end here.
   if after.outcome != before.outcome {
     if after.outcome is :canceled { changes.push(:canceled(run.id)) }
     if after.outcome is :faulted(fault) { changes.push(:fault(run.id, fault)) }
