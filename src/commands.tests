@@ -485,3 +485,24 @@ test "delays that change in one second are told alphabetically, each moving the 
     "39 at 290 stage 1 refill",
   ]
 }
+
+test "only the newest 10,000 events are kept, and a cycle still runs" {
+  var state = State.new()
+  for _ in 0..5_000 { send_all(edit state, ["CLOSE", "OPEN"]) }
+  expect told(state, 0)[0] == "1 at 0 door closed"
+
+  send_all(edit state, ["CLOSE", "OPEN"])
+  for after in [0, 1] {
+    expect send(edit state, "EVENTS {after}") == "ERR events_gone"
+  }
+
+  oldest = told(state, 2)
+  expect oldest.size == 100
+  expect oldest[0] == "3 at 0 door closed" and oldest[99] == "102 at 0 door open"
+  expect ask(state, "EVENTS 2").at("last_event").int() == 10_002
+  expect told(state, 10_000) == ["10001 at 0 door closed", "10002 at 0 door open"]
+
+  send_all(edit state, ["CLOSE"])
+  expect run_cycle(edit state, "ann spin 0").contains(`"state":"finished"`)
+  expect state.history.events.size() == 10_000
+}

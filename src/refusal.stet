@@ -11,4 +11,5 @@ pub type Refusal =
   | not_running
   | no_such_receipt
   | no_such_event
+  | events_gone   // Some that were asked for have been dropped.
   | records_full  // There's no room to record another cycle, or another roommate.
