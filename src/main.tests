@@ -269,3 +269,74 @@ test "a shutdown doesn't wait for the clock, or for an idle client" {
     expect since.exit_codes() == [0] and checkpoint().at - since.at < 1_000
   })
 }
+
+// ## Following the history
+
+// Sends the text, which may be empty, and returns what arrives within this time.
+fn listen(connection: Str, text: Str, limit: Duration) -> Text {
+  write_bytes(connection, text, limit).bytes().utf8_lossy().trim_end()
+}
+
+const door_closed = `OK {"events":[{"id":1,"at":10,"kind":"door",`
+  + `"meters":{"water_ml":0,"energy_joules":0},"door":"closed"}],"last_event":1}`
+
+test "callers wait for an event without holding up another, and all get it at once" {
+  with_server(() => {
+    for name in ["ann", "bo"] { expect listen(name, "EVENTS 0 30\n", 1s) == "" }
+    expect listen("cy", "STATUS\n", 10ms).starts_with("OK")
+    expect listen("cy", "ADVANCE 10\n", 10ms) == "OK 10"
+    expect listen("cy", "CANCEL\n", 10ms) == "ERR not_running"
+    for name in ["ann", "bo"] { expect listen(name, "", 1s) == "" }
+
+    // This is sooner than a wait that only looked now and then would notice.
+    (ann, bo, cy) = tasks.all(
+      () => listen("ann", "", 10ms),
+      () => listen("bo", "", 10ms),
+      () => listen("cy", "CLOSE\n", 10ms),
+    )
+    expect ann == door_closed and bo == door_closed and cy == "OK"
+    expect listen("ann", "EVENTS 0 30\n", 10ms) == door_closed
+    expect listen("ann", "EVENTS 2 30\n", 10ms) == "ERR no_such_event"
+    expect listen("ann", "EVENTS 1 0\n", 10ms) == `OK {"events":[],"last_event":1}`
+  })
+}
+
+test "a wait ends with an empty list when its time is up, however often the clock is saved" {
+  seconds = each(1, 60)
+  with_server_at(each(0, 1), () => {
+    expect listen("ann", "EVENTS 0 {seconds}\n", 1s * seconds - 10ms) == ""
+    expect listen("ann", "", 20ms) == `OK {"events":[],"last_event":0}`
+    expect send("ann", "CLOSE") == "OK"
+  })
+}
+
+test "a wait doesn't hold back earlier replies, and later requests keep their turn" {
+  with_server(() => {
+    expect listen("ann", "ADVANCE 10\nEVENTS 0 60\nOPEN\nRECEI", 1s) == "OK 10"
+    wait(50s)
+    expect send("bo", "CLOSE") == "OK"
+    expect listen("ann", "PT 1\n", 1s) == "{door_closed}\nOK\nERR no_such_receipt"
+  })
+}
+
+test "the running clock ends a wait, and tells what ADVANCE would" {
+  with_server_at(7, () => {
+    for request in ["CLOSE", "START ann spin 0"] { expect send("ann", request).starts_with("OK") }
+    expect send("ann", "EVENTS 4 60").contains(`[{"id":5,"at":54,"kind":"stage",`)
+    wait(70s)
+    expect send("ann", "EVENTS 7").starts_with(
+      `OK {"events":[{"id":8,"at":484,"kind":"ended",`
+        + `"meters":{"water_ml":0,"energy_joules":133260},"cycle":1,"state":"finished"},`
+    )
+  })
+}
+
+test "a shutdown ends a wait with an empty list, and isn't held up by it" {
+  with_server(() => {
+    expect listen("ann", "EVENTS 0 60\nEVENTS 0 60\n", 1s) == ""
+    since = checkpoint()
+    send_sigterm()
+    expect since.exit_codes() == [0] and checkpoint().at - since.at < 1_000
+    expect listen("ann", "", 1s).lines() == List.filled(2, `OK {"events":[],"last_event":0}`)
+  })
+}

@@ -9,9 +9,11 @@ import ./washer { DetergentMl, Order }
 // One request may skip a day at most, since other clients' commands wait for it.
 type AdvanceSeconds = Int where 0 <= it <= 86_400
 
+type WaitSeconds = Int where 0 <= it <= 60
+
 pub type Request = query(Query) | command(Command)
 
-pub type Query = status | drum | receipt(id: Int) | totals | events(after: Int)
+pub type Query = status | drum | receipt(id: Int) | totals | events(after: Int, wait: Duration)
 
 pub type Command =
   | open_door
@@ -31,7 +33,8 @@ pub fn parse(line: [u8]) -> Request {
     ["DRUM"] => :query(:drum)
     ["RECEIPT", id] => :query(:receipt(parse_number(id)))
     ["TOTALS"] => :query(:totals)
-    ["EVENTS", after] => :query(:events(parse_number(after)))
+    ["EVENTS", after] => :query(:events(parse_number(after), 0s))
+    ["EVENTS", after, wait] => :query(:events(parse_number(after), parse_wait(wait)))
     ["OPEN"] => :command(:open_door)
     ["CLOSE"] => :command(:close_door)
     ["LOAD", name, grams, absorbency] => :command(:load(parse_garment(name, grams, absorbency)))
@@ -72,6 +75,10 @@ fn parse_order(roommate: Str, program: Str, detergent_ml: Str) -> Order {
     program: Program.from_name(program) else fail Refusal.bad_arguments,
     detergent_ml: DetergentMl.of(parse_number(detergent_ml)) else fail Refusal.bad_arguments,
   }
+}
+
+fn parse_wait(word: Str) -> Duration {
+  Duration.from_seconds(WaitSeconds.of(parse_number(word)) else fail Refusal.bad_arguments)
 }
 
 fn parse_name(word: Str) -> Name { Name.of(word) else fail Refusal.bad_arguments }

@@ -17,7 +17,7 @@ pub fn run(state: State, query: Query) -> Text {
     :status => json.encode(describe_washer(state.washer, state.history.last_id))
     :drum => json.encode(describe_drum(state.washer.hardware))
     :totals => json.encode(describe_totals(state))
-    :events(after) => json.encode(describe_events(state.history, after))
+    :events(after, _) => json.encode(describe_events(state.history, after))
     :receipt(id) => {
       receipt = state.receipts.get(id) else fail Refusal.no_such_receipt
       json.encode(describe_run(receipt))

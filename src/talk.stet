@@ -12,6 +12,9 @@ import ./state { database }
 
 const max_line_size = 256
 
+// A shutdown doesn't interrupt a wait, so a wait looks for one this often.
+const shutdown_check_interval = 200ms
+
 pub const options: listener.Options = listener.Options {
   idle_timeout: 10m,
   request_read_timeout: 30s,
@@ -22,11 +25,12 @@ pub fn handle_connection(edit connection: listener.Connection) {
   loop {
     connection.mark_idle()  // A shutdown doesn't wait for a connection that is between requests.
     line = connection.read_line(max_line_size)
-    reply = respond(line) catch e {
+    reply = respond(edit connection, line) catch e {
       match e {
         // The client may be speaking another protocol, so its later lines mustn't run as commands.
         Refusal(:unknown_command) => return connection.send("ERR unknown_command\n")
         Refusal(reason) => "ERR {reason.name}"
+        listener.EndReason(reason) => fail reason
         error.Error(failure) => {
           Log.line("can't save a change: {failure}")
           if failure.had_no_effect() { "ERR not_saved" } else { "ERR maybe_saved" }
@@ -38,11 +42,31 @@ pub fn handle_connection(edit connection: listener.Connection) {
   }
 }
 
-fn respond(line: [u8]) -> Text {
+fn respond(edit connection: listener.Connection, line: [u8]) -> Text {
   match protocol.parse(line) {
-    :query(query) => queries.run(database.state(), query)
+    :query(query) => {
+      if query is :events(after, wait) { wait_for_event(edit connection, after, wait) }
+      queries.run(database.state(), query)
+    }
     :command(command) =>
       database.change(rules.no_caller(), (state, _) => commands.run(edit state, command))
+  }
+}
+
+// Waits for as long as `after` is the newest event that's saved, unless the time is up or the
+// server is shutting down. A peer that closes its side may still be reading, so that doesn't end
+// the wait.
+fn wait_for_event(edit connection: listener.Connection, after: Int, wait: Duration) {
+  deadline = Clock.monotonic() + wait
+  while database.state().history.last_id == after and not listener.is_draining() {
+    left = deadline - Clock.monotonic()
+    if left <= 0s { return }
+    connection.flush()  // The replies to earlier requests may have been held back.
+    news = database.watch(state => state.history.last_id != after) catch _ {
+      fail listener.EndReason.aborted
+    }
+
+    _ = connection.wait_for(news.key, min(left, shutdown_check_interval), () => news.is_due())
   }
 }
 
