@@ -78,6 +78,14 @@ pub fn time_can_pass(edit state: State, seconds: Seconds) {
 }
 
 pub State is saved_state.Stored {
+  // The store refuses new rows when memory is short. The history has a limit of its own, so its
+  // rows mustn't be why a change is refused.
+  fn add_to_change(before: State, edit after: State, edit tx: saved_state.Tx) {
+    adds_records =
+      after.receipts.size() > before.receipts.size() or after.tabs.size() > before.tabs.size()
+    if after.history.last_id > before.history.last_id and not adds_records { tx.allow_when_full() }
+  }
+
   // This runs after every change, and nothing is saved if a rule is broken.
   fn rules(before: State, after: State, edit tx: saved_state.Tx) {
     receipts_are_fixed = after.receipts.all_old_rows(before.receipts, _ => false)
