@@ -340,3 +340,76 @@ test "a shutdown ends a wait with an empty list, and isn't held up by it" {
     expect listen("ann", "", 1s).lines() == List.filled(2, `OK {"events":[],"last_event":0}`)
   })
 }
+
+test "events are the same after a crash, and a power cut that spans one is told in full" {
+  with_server(() => {
+    for request in ["CLOSE", "START ann spin 0", "ADVANCE 200", "POWER off", "ADVANCE 86400"] {
+      expect send("before", request).starts_with("OK")
+    }
+
+    events = send("before", "EVENTS 0")
+    if each(false, true) { power_loss() } else { kill() }
+    start([])
+    expect send("after", "EVENTS 0") == events and events.ends_with(`"last_event":9}`)
+    for request in ["POWER off", "POWER on"] { expect send("after", request) == "OK" }
+    expect send("after", "EVENTS 10")
+      .ends_with(`"reason":"power_cut","seconds":86400,"finish_at":87030}],"last_event":11}`)
+  })
+}
+
+test "an event isn't told while it's still being saved, or if it couldn't be" {
+  with_server(() => {
+    expect send("ann", "ADVANCE 10") == "OK 10"
+    expect listen("bo", "EVENTS 0 60\n", 1s) == ""
+    set_disk_fault(:full)
+    expect send("ann", "LOAD sock 40 200") == "ERR not_saved"
+    set_disk_fault(:slow(5s))
+    expect listen("ann", "CLOSE\n", 1s) == "" and listen("bo", "", 1s) == ""
+    expect send("cy", "EVENTS 0") == `OK {"events":[],"last_event":0}`
+    expect send("cy", "STATUS").ends_with(`"last_event":0}`)
+    expect listen("bo", "", 30s) == door_closed
+  })
+}
+
+test "whatever fails as a cycle ends, it's saved with its events, and what was told stays true" {
+  with_server(() => {
+    for request in ["CLOSE", "START ann spin 0", "ADVANCE 400"] {
+      expect send("ann", request).starts_with("OK")
+    }
+
+    (heard, _) =
+      simulate(() => tasks.all(() => send("bo", "EVENTS 7 2"), () => send("ann", "ADVANCE 100")))
+    has_ended = look_after_doubt("cy", "RECEIPT 1").starts_with("OK")
+    events = send("cy", "EVENTS 7")
+    expect events.ends_with(if has_ended { `"last_event":9}` } else { `"last_event":7}` })
+    if heard.contains("ended") { expect events == heard }
+  })
+}
+
+// Follows the history as README.md says to, and returns the ids and the names of what was loaded.
+fn follow_loads(connection: Str, count: Int) -> List<(Int, Text)> {
+  var loads = List<(Int, Text)>()
+  while loads.size < count {
+    reply = json.parse(send(connection, "EVENTS {loads.last()?.0 else 0} 5").trim_prefix("OK "))
+    for event in reply.at("events").items() {
+      loads.push((event.at("id").int(), event.at("name").text()))
+    }
+  }
+
+  loads
+}
+
+test "when roommates act at once, every follower hears of each act once, in the same order" {
+  with_server(() => {
+    simulate(only: [], () => {
+      names: List<Text> = ["ann", "bo", "cy"]
+      (first, second, _) = tasks.all(
+        () => follow_loads("first", 3),
+        () => follow_loads("second", 3),
+        () => tasks.map(names, name => send(name, "LOAD {name} 40 200")),
+      )
+      expect first == second and first.map(load => load.0) == [1, 2, 3]
+      expect first.map(load => load.1).sorted() == names
+    })
+  })
+}

@@ -1,4 +1,6 @@
 // These tests break each rule in `State.rules` on purpose, which the commands never do.
+import bytes
+import codec
 
 // Returns whether the rules allow this edit, when Bo has had a turn and Ann's is running.
 fn is_allowed(make_edit: fn(edit State)) -> Bool {
@@ -52,4 +54,31 @@ test "a receipt can't be changed" {
   expect not is_allowed(state => {
     _ = state.receipts.update(1, receipt => { receipt.started_at += 1 })
   })
+}
+
+// ## A washer that was saved before there was a history
+
+test "a cycle that was saved in a power cut tells only what happens from then on" {
+  // This lost power 200 seconds into `spin`, and has waited for 500.
+  saved = codec.from_base64(
+    "hQdk/pw6qTKuRrKFyATYXbtjjHc2nYIraunGABl8tQGDIltPW1uFQ2FubsAN0QAAicYjzivdLJtS6mUIgeLT"
+      + "zt4r5AAYyBl4BYKWJ9hpAACIEwV3Eg0Tliexe6qNTs86/hnkAcBxCmLADdHAtuEAhA8qT1vQhlq/GUAfwA3R"
+      + "gg8qJUEAAAAZvAJkwOE9AMDBRhmGAhgewELbAeAAAYIraunGAACJlCmoL/FGXXDclg3qDvMY/G/8AIaFGw8q"
+      + "sFxsbViMP7sAAAAAAACB9glgAMCFjhl8tQCDyxFex0T4wJtRwJtRwJtRARm8Ag=="
+  ) else panic("it's base64")
+  var state = State { washer: bytes.try_decode<Washer>(saved) else panic("it didn't open") }
+  state.tabs.insert("ann", Tab {})
+  state.advance(40)
+  expect state.history.last_id == 0
+
+  state.operate(washer => washer.set_power(true))
+  state.advance(600)
+  expect state.history.page(0).map(((_, event)) => (event.at, event.change)) == [
+    (740, :power(true)),
+    (740, :delay(1, :power_cut, 40, 1_170)),
+    (770, :stage(1, :spin)),
+    (1_070, :stage(1, :stop)),
+    (1_170, :ended(1, :finished)),
+    (1_170, :door(:closed)),
+  ]
 }

@@ -47,6 +47,15 @@ expect_reply 'ADVANCE 86400' 'OK 91400'
 expect_reply 'RECEIPT 1' 'OK *"state":"finished"*"extra_rinse":*"sensed_load_grams":15000,*'
 expect_reply DRUM 'OK {"garments":*}]}'
 
+# The longest page of events, and a wait that another caller ends.
+expect_reply 'EVENTS 0' 'OK {"events":?{"id":1,*},{"id":100,*"absorbency":250}],"last_event":*}'
+last=${reply##*:}
+last=${last%\}}
+expect_reply "EVENTS $last 1" "OK {\"events\":??,\"last_event\":$last}"
+(sleep 0.3; connect; expect_reply 'PART inlet weak' OK) &
+expect_reply "EVENTS $last 60" 'OK {"events":?{*"kind":"part",*"condition":"weak"}],*'
+wait $!
+
 code=0
 timeout 20 "$PROGRAM" --listen 127.0.0.1:0 || code=$?
 [ $code = 3 ] || { echo "a second server on the same data exited with $code"; exit 1; }
@@ -62,5 +71,12 @@ for _ in $(seq 200); do
 done
 expect_reply TOTALS 'OK *"ann":{"cycles":1,*"bo":{"cycles":1,*'
 
+# A wait doesn't hold up a shutdown.
+ask STATUS
+last=${reply##*:}
+printf 'EVENTS %s 60\n' "${last%\}}" >&3
+sleep 0.3
 kill "$pid"
+read -r -t 20 reply <&3 || reply='no reply'
+[[ $reply == 'OK {"events":[],'* ]] || { echo "a wait gave $reply at shutdown"; exit 1; }
 wait "$pid" || { echo "the server didn't exit cleanly on SIGTERM"; exit 1; }
