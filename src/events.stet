@@ -1,5 +1,6 @@
 // What an app is told. The events of a command or a second are found by comparing the washer with a
 // snapshot from just before it, so whatever changes nothing makes none.
+import ./counters
 import ./cycle { Fault, Outcome }
 import ./hardware { Condition, Door, Part, Parts }
 import ./laundry { Garment }
@@ -48,7 +49,7 @@ fn Progress.of(run: Run, waited: Seconds) -> Progress {
   schedule = run.cycle.schedule
   var delays = [0; 9]
   for reason, seconds in schedule.delays { delays[Int(reason)] = seconds }
-  delays[Int(Reason.power_cut)] -= waited
+  delays[Int(Reason.power_cut)] = counters.subtract(schedule.delay(:power_cut), waited)
   Progress { outcome: run.cycle.outcome, stage: schedule.stage, delays }
 }
 
@@ -78,7 +79,7 @@ pub fn changes_since(before: Snapshot, washer: Washer, ended: Run?) -> List<Chan
 
 fn add_progress(edit changes: List<Change>, earlier: Progress?, run: Run, waited: Seconds) {
   after = Progress.of(run, waited)
-  quoted_finish_at = run.started_at + run.cycle.schedule.quoted
+  quoted_finish_at = counters.add(run.started_at, run.cycle.schedule.quoted)
   before = earlier else {
     changes.push(:started(run.id, run.order.roommate, run.order.program, quoted_finish_at))
     return changes.push(:stage(run.id, after.stage))
@@ -90,10 +91,11 @@ fn add_progress(edit changes: List<Change>, earlier: Progress?, run: Run, waited
     if after.outcome is :faulted(fault) { changes.push(:fault(run.id, fault)) }
   }
 
-  var finish_at = quoted_finish_at + before.delays.sum()
+  var finish_at = quoted_finish_at
+  for seconds in before.delays { finish_at = counters.add(finish_at, seconds) }
   for reason in reasons_by_name {
-    seconds = after.delays[Int(reason)] - before.delays[Int(reason)]
-    finish_at += seconds
+    seconds = counters.subtract(after.delays[Int(reason)], before.delays[Int(reason)])
+    finish_at = counters.add(finish_at, seconds)
     if seconds != 0 { changes.push(:delay(run.id, reason, seconds, finish_at)) }
   }
 

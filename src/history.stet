@@ -20,7 +20,7 @@ pub fn History.add(edit self, take event: Event) {
   if @last_id >= max_count { counters.are_full() }
   @last_id += 1
   @events.put(@last_id, event)
-  @events.remove(@last_id - max_kept)
+  if @last_id > max_kept { @events.remove(@last_id - max_kept) }
 }
 
 // Returns the next events after this id, each with its own.
