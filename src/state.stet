@@ -7,6 +7,7 @@ import ./history { History }
 import ./name { Name }
 import ./refusal { Refusal }
 import ./schedule { Seconds }
+import ./tallies { Tally }
 import ./washer { Order, Run, Usage, Washer }
 
 const max_receipts = 1_000_000
@@ -65,7 +66,47 @@ spec fn State.is_all_filed(self) -> Bool {
     }
 }
 
-pub proof fn new_state_is_sound() { claim State.new().adds_up() and State.new().is_all_filed() }
+// **Each change is saved with its events.** They add just what it did to each cycle's tallies, so a
+// whole history comes to what's `due`. A change of over 10,000 events would drop some of its own.
+spec fn State.has_told_since(self, before: State) -> Bool {
+  @history.continues(before.history)
+    and if before.is_all_filed() and before.waits_only_in_cuts() {
+      @waits_only_in_cuts()
+        and if @history.reaches(before.history.last_id) {
+          every tally: Tally, id: Int {
+            @history.total(before.history.last_id, tally, id)
+              == @due(tally, id) - before.due(tally, id)
+          }
+        }
+    }
+}
+
+// So with the power on, all of a cycle's delays are due.
+spec fn State.waits_only_in_cuts(self) -> Bool {
+  @washer.waited == 0 or @washer.run is not none and not @washer.hardware.has_power
+}
+
+// What a tally of the cycle `id` should come to, counting the events that have been dropped.
+spec fn State.due(self, tally: Tally, id: Int) -> Int {
+  if @washer.run is some(run) and run.id == id {
+    if tally is :delay(reason) { return events.told_delay(run, @washer.waited, reason) }
+    return tally.of_start(@washer.charged)
+  }
+
+  receipt = @receipts.row(id) else return 0
+  match tally {
+    :starts | :ends => 1
+    :delay(reason) => receipt.cycle.schedule.delay(reason)
+    :water => receipt.used.water_ml
+    :energy => receipt.used.energy_joules
+  }
+}
+
+pub proof fn new_state_is_sound() {
+  claim State.new().adds_up() and State.new().is_all_filed()
+  claim State.new().history.has_newest() and State.new().waits_only_in_cuts()
+  claim every tally: Tally, id: Int { State.new().due(tally, id) == 0 }
+}
 
 // So time can always be made to pass. Only the prover calls this, since `advance` itself can't
 // require what's true of every saved State.
@@ -102,6 +143,7 @@ pub State is saved_state.Stored {
     if not tx.skips_proof {
       proved require if before.adds_up() { after.adds_up() }
       proved require if before.is_all_filed() { after.is_all_filed() }
+      proved require after.has_told_since(before)
     }
   }
 }
@@ -133,6 +175,7 @@ fn tabs_match(
 pub fn State.start(edit self, take order: Order) -> Int {
   claim if (old self).adds_up() { @adds_up() }
   claim if (old self).is_all_filed() { @is_all_filed() }
+  claim if succeeds { @has_told_since(old self) }
 
   if @receipts.size() >= max_receipts { fail Refusal.records_full }
   if not @tabs.has(order.roommate) {
@@ -156,10 +199,12 @@ pub inline fn State.operate(edit self, command: fn(edit Washer) fails Refusal) {
 pub inline fn State.advance(edit self, seconds: Seconds) {
   claim if (old self).adds_up() { @adds_up() }
   claim if (old self).is_all_filed() { @is_all_filed() }
+  claim @has_told_since(old self)
 
   for _ in 0..seconds {
     invariant if (old self).adds_up() { @adds_up() }
     invariant if (old self).is_all_filed() { @is_all_filed() }
+    invariant @has_told_since(old self)
 
     before = Snapshot.of(@washer)
     ended = @washer.tick()
@@ -169,7 +214,25 @@ pub inline fn State.advance(edit self, seconds: Seconds) {
 }
 
 fn State.tell(edit self, before: Snapshot, ended: Run? = none) {
-  for change in events.changes_since(before, @washer, ended) {
+  claim @history.continues(old @history)
+  claim every after: Int, tally: Tally, id: Int {
+    if @history.reaches(after) and after <= old @history.last_id {
+      @history.total(after, tally, id)
+        == (old @history).total(after, tally, id) + before.owed(tally, id, @washer, ended)
+    }
+  }
+
+  changes = events.changes_since(before, @washer, ended)
+  for done, change in changes {
+    invariant @history.continues(old @history)
+    invariant every after: Int, tally: Tally, id: Int {
+      if @history.reaches(after) and after <= old @history.last_id {
+        @history.total(after, tally, id)
+          == (old @history).total(after, tally, id)
+            + tally.of_changes(id, changes[..done], @washer.meters())
+      }
+    }
+
     @history.add(Event { at: @washer.now, meters: @washer.meters(), change })
   }
 }
