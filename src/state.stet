@@ -66,18 +66,23 @@ spec fn State.is_all_filed(self) -> Bool {
     }
 }
 
+spec fn State.has_receipts_of(self, before: State) -> Bool {
+  every id: Int {
+    before.receipts.row(id) is none or identical(@receipts.row(id), before.receipts.row(id))
+  }
+}
+
 // **Each change is saved with its events.** They add just what it did to each cycle's tallies, so a
 // whole history comes to what's `due`. A change of over 10,000 events would drop some of its own.
 spec fn State.has_told_since(self, before: State) -> Bool {
   @history.continues(before.history)
     and if before.is_all_filed() and before.waits_only_in_cuts() {
-      @waits_only_in_cuts()
-        and if @history.reaches(before.history.last_id) {
-          every tally: Tally, id: Int {
-            @history.total(before.history.last_id, tally, id)
-              == @due(tally, id) - before.due(tally, id)
-          }
+      @waits_only_in_cuts() and every after: Int, tally: Tally, id: Int {
+        if @history.reaches(after) and after <= before.history.last_id {
+          @history.total(after, tally, id) - before.history.total(after, tally, id)
+            == @due(tally, id) - before.due(tally, id)
         }
+      }
     }
 }
 
@@ -199,18 +204,24 @@ pub inline fn State.operate(edit self, command: fn(edit Washer) fails Refusal) {
 pub inline fn State.advance(edit self, seconds: Seconds) {
   claim if (old self).adds_up() { @adds_up() }
   claim if (old self).is_all_filed() { @is_all_filed() }
-  claim @has_told_since(old self)
+  claim @has_told_since(old self) and @has_receipts_of(old self)
 
   for _ in 0..seconds {
     invariant if (old self).adds_up() { @adds_up() }
     invariant if (old self).is_all_filed() { @is_all_filed() }
-    invariant @has_told_since(old self)
+    invariant @has_told_since(old self) and @has_receipts_of(old self)
 
-    before = Snapshot.of(@washer)
-    ended = @washer.tick()
-    @tell(before, ended)
-    if ended is some(receipt) { @file(receipt) }
+    @tick()
   }
+}
+
+inline fn State.tick(edit self) {
+  claim @has_told_since(old self) and @has_receipts_of(old self)
+
+  before = Snapshot.of(@washer)
+  ended = @washer.tick()
+  @tell(before, ended)
+  if ended is some(receipt) { @file(receipt) }
 }
 
 fn State.tell(edit self, before: Snapshot, ended: Run? = none) {
@@ -224,7 +235,6 @@ fn State.tell(edit self, before: Snapshot, ended: Run? = none) {
 
   changes = events.changes_since(before, @washer, ended)
   for done, change in changes {
-    invariant @history.continues(old @history)
     invariant every after: Int, tally: Tally, id: Int {
       if @history.reaches(after) and after <= old @history.last_id {
         @history.total(after, tally, id)
