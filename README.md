@@ -2,7 +2,8 @@
 
 A simulated washer, served over TCP, for an app that shares one to test against. It infers its load
 from the water that the laundry soaks up, retumbles lopsided loads, and adds rinses for suds. It
-reports when it will finish and why that moved, and the water and energy that each roommate used.
+reports when it will finish and why that moved, and the water and energy that each roommate used. It
+also keeps a history, which an app can catch up on and wait for.
 
 ## Running it
 
@@ -14,7 +15,8 @@ reports when it will finish and why that moved, and the water and energy that ea
 names. There's no sign-in, so only listen where you trust every caller.
 
 Receipts are kept in memory too, and a million take about 440 MB. Once three quarters of the memory is
-used, a cycle's end gets `not_saved`, and its door stays locked until there's more.
+used, a cycle's end gets `not_saved`, and its door stays locked until there's more. The history takes
+about 2 MB, which may come out of the last quarter.
 
 In another bash shell, wash a lopsided load with too much soap:
 
@@ -41,10 +43,11 @@ or JSON, or `ERR word`. Times are simulated seconds since the washer was new.
 | `UNLOAD` | Takes out all the laundry. |
 | `START roommate program detergent_ml` | Locks the door and starts a cycle, with 0 to 500 ml of detergent. Replies with its id, which counts from 1. |
 | `CANCEL` | Skips to the last stage, which brakes, drains and unlocks. |
-| `STATUS` | The time, power, door, sensors, parts and meters. Its `cycle` is null, or has a receipt's fields. |
+| `STATUS` | The time, power, door, sensors, parts, meters and `last_event`. Its `cycle` is null, or has a receipt's fields. |
 | `DRUM` | Each garment, with its wet weight and the angle that it clings at, or null if it's loose. |
 | `RECEIPT id` | A cycle that has ended. Its `state` is `finished`, `canceled` or `faulted`. |
 | `TOTALS` | The `meters`, which equal what the `running` cycle has used plus the totals of the `roommates`. |
+| `EVENTS after`, `EVENTS after wait` | The next `events` after that id, oldest first and 100 at most, and `last_event`. If there are none yet, it waits for one, for up to `wait` real seconds (0 to 60). |
 | `ADVANCE seconds` | Lets up to 86,400 seconds pass at once. Replies with the new time. |
 | `POWER on\|off` | Restores or cuts the washer's power. |
 | `PART inlet\|pump\|heater ok\|weak\|dead` | Damages or mends a part. A weak one works at half its rate. |
@@ -52,12 +55,57 @@ or JSON, or `ERR word`. Times are simulated seconds since the washer was new.
 A name is 1 to 32 of `a-z`, `0-9`, `-` and `_`.
 
 These errors change nothing: `bad_arguments`, `drum_full`, `door_open`, `door_closed`, `door_locked`,
-`no_power`, `busy`, `not_running`, `no_such_receipt`, `records_full` (at a million cycles or 1,000
-roommates) and `not_saved`. The server closes the connection after `unknown_command`,
-`line_too_long` and `too_many_connections`, and after ten minutes of silence.
+`no_power`, `busy`, `not_running`, `no_such_receipt`, `no_such_event`, `events_gone`, `records_full`
+(at a million cycles or 1,000 roommates) and `not_saved`. The server closes the connection after
+`unknown_command`, `line_too_long` and `too_many_connections`, and after ten minutes of silence.
 
 After `maybe_saved` or no reply, a command may still take effect, and queries don't wait for it. So
 send `ADVANCE 0` until it gets `OK`, and then look at `STATUS` or `DRUM` before you try again.
+
+## Following the washer
+Events have ids that count from 1, with no gaps, and `last_event` is the newest, or 0. An app follows
+them like this, on a connection of its own, since a wait holds back that connection's later requests:
+
+1. Send `STATUS`, and keep its `last_event` as `after`.
+2. Send `EVENTS after 60`. Handle each event, and set `after` to its `id`. Don't use this reply's
+   `last_event`, which may be more than a page ahead.
+3. Repeat step 2, even if the list was empty. After being offline, carry on from the same `after`.
+
+For the example above, one turn of that is:
+
+    EVENTS 30 60
+    OK {"events":[{"id":31,"at":7200,"kind":"door","meters":{"water_ml":50800,
+    "energy_joules":1517022},"door":"open"}],"last_event":31}
+
+which is sent when someone opens the door.
+
+Only the newest 10,000 events are kept. `ERR events_gone` means that the app has missed some for good,
+so it goes back to step 1. Receipts are never dropped, so it can also read `RECEIPT` for each id after
+the last cycle that it saw end, until it gets `no_such_receipt`. A cycle that ends meanwhile is in both,
+so count each id once. `ERR no_such_event` means that `after` is ahead of this washer, as when its data
+has been replaced, and the app starts again from step 1 too.
+
+Each event has `id`, `at` (the simulated time), `kind`, and `meters` as `STATUS` would show them after
+that command or second. The events of one command or second come in this order, with the delays in
+alphabetical order. A request that's refused or changes nothing makes none.
+
+| `kind` | Fields | When |
+|-|-|-|
+| `power` | `has_power` | The power changes. |
+| `part` | `part`, `condition` | A part's condition changes. |
+| `loaded` | `name`, `grams`, `absorbency` | A garment goes in. |
+| `unloaded` | `garments` (how many) | Laundry comes out. |
+| `started` | `cycle` (its id), `roommate`, `program`, `finish_at` | A cycle starts, with its quote. |
+| `canceled` | `cycle` | A cancel takes effect. |
+| `fault` | `cycle`, `fault` | A fault is named or replaced. |
+| `delay` | `cycle`, `reason`, `seconds`, `finish_at` | A delay changes by `seconds`, perhaps negative, which moves the finish to `finish_at`. |
+| `stage` | `cycle`, `stage` | The cycle enters its first stage, or a different one. |
+| `ended` | `cycle`, `state` | A cycle ends. |
+| `door` | `door` | The door becomes `open`, `closed` or `locked`. |
+
+A power cut's seconds are told in one `delay` when the power comes back, and any spinning that must be
+done over is told at the cut. A `STATUS` from during the cut already has some of those seconds, so
+take the event's `finish_at`, and don't add its `seconds` to that snapshot.
 
 ## How it washes
 
@@ -162,8 +210,19 @@ has ended has one receipt, which names the roommate who started it and is never 
 roommate's water, energy and count of cycles are the sums of their receipts. The water meter equals
 the water that's in the machine plus what has left it.
 
-The proofs about receipts and totals cover every command and the running clock, starting from a new
-data folder. They take the store's word that it keeps its rows.
+**The history** gives every cycle one `started` event and, once it's over, one `ended`, whose meters
+differ by just what its receipt charges. While the power is on, a cycle's `delay` events add up to its
+`delays`, reason by reason. Those events are saved in the same change as what they tell. The newest
+10,000 events are kept, with no gaps, and no later change alters one or reuses its id.
+
+That's proved one change at a time, so it counts events that have since been dropped. It leaves out a
+cycle that was running before the washer had a history, and any one change with over 10,000 events.
+That none makes so many is only worked out by hand. The other kinds of event, the other fields (`at`
+and `finish_at` among them), their order and what `EVENTS` replies with are only tested, against an app
+that polls `STATUS` every second.
+
+The proofs about receipts, totals and the history cover every command and the running clock, starting
+from a new data folder. They take the store's word that it keeps its rows.
 
 **Checked on every change too,** which isn't saved if they fail: a receipt is never altered, all
 that's charged is on a receipt, and each roommate's totals move with their receipts.
@@ -172,7 +231,8 @@ that's charged is on a receipt, and each roommate's totals move with their recei
 planned to take; that sound parts are never blamed, whatever came before; that draining and
 unloading leave nothing for the next cycle to rinse out; that a spin slows for good; that the other
 commands and the queries don't panic; the protocol, and the rest of its replies; the pace of the
-running clock; and that confirmed commands survive a crash.
+running clock; waiting for events; that none is told before it's saved; that the history refuses no
+command when memory is short (slow/memory.sh); and that confirmed commands and events survive a crash.
 
 ## The code
 From the inside out, in src/:
@@ -180,5 +240,7 @@ From the inside out, in src/:
 - **cycle** is the controller, which follows a **program** on a **schedule** and asks **balance**
   whether to spin. **washer** joins it to the hardware, and **counters** limits what only grows.
 - **causes** and **cycle_steps** say what the controller may and must do. Only claims use them.
+- **events** works out what a command or a second changed, and **history** keeps that. Only claims use
+  **tallies**, which adds events up.
 - **state** is what's saved. **protocol**, **commands** and **queries** handle a request, **talk** a
   connection, and **clock** the passing of time.
