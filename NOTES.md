@@ -1,14 +1,17 @@
 # Notes
 
 ## Open questions
-There are none.
+- Should a roommate be able to drain the tub by hand? `RELEASE` was asked to unlock the door whenever
+  the power is off, and to leave the water in the tub. That would break rule 1, so it's refused while
+  the drum is turning or the water is above the sill. A drum coasts to a stop, but nothing drains
+  without power, so a cut in a wash or a rinse still locks the laundry in until the power is back.
 
 ## Rules that must always hold
 1. The door is never unlocked while the drum is turning or the water is above the sill, even during
-   or after a power cut.
+   or after a power cut, and even by `RELEASE`.
 2. The drum never spins faster than its measured imbalance allows.
-3. Every cycle ends: it finishes, it's canceled, or it stops with a named fault. The door then
-   unlocks, unless the water couldn't be drained.
+3. Every cycle ends: it finishes, it's canceled or released, or it stops with a named fault. The door
+   then unlocks, unless the water couldn't be drained.
 4. The finish time never moves without a reason. It's always the time quoted at the start plus the
    delays that are listed, and the cycle ends exactly when the time remaining reaches zero. A delay
    or a fault is only named if its cause really happened.
@@ -19,10 +22,10 @@ There are none.
 8. Sound parts are never blamed for a delay or a fault, whatever came before the cycle.
 9. Once the tub is drained and the laundry is unloaded, no earlier cycle adds to the next one's
    rinses or water.
-10. While the power is on, a cycle's `delay` events add up to its `delays`, reason by reason. The
-    finish never moves untold.
-11. Every cycle has one `started` event and, once it's over, one `ended`. Their meters differ by just
-    what its receipt charges.
+10. While the power is on, and once it's over, a cycle's `delay` events add up to its `delays`, reason
+    by reason. The finish never moves untold.
+11. Every cycle has one `started` event and, once it's over, one `ended` and one receipt. The two
+    events' meters differ by just what that receipt charges.
 12. No change is saved without its events, and no event is told before it's saved. A crash never
     alters one, or gives its id to another.
 13. The history never stops a cycle or refuses a command, and a wait for it holds up no other caller,
@@ -44,13 +47,19 @@ when the washer first got a history.
   takes its share at once.
 - The same commands give the same results on a new data folder at `--speed 0`, down to where each
   garment clings.
-- The latch needs power. A locked door stays locked through a power cut even once it's safe, and an
-  unlocked one still opens. Queries still answer, since they look at the simulation from outside.
+- The latch needs power. A locked door stays locked through a power cut even once it's safe, unless
+  it's released, and an unlocked one still opens. Queries still answer, since they look at the
+  simulation from outside.
+- `RELEASE` ends the cycle at once and for good, as `canceled` even in its last stage, unless a fault
+  was already named. A refused one isn't remembered, so the door doesn't unlock when the drum stops.
+- A released cycle keeps the delays that it had, even for spinning that it never did over. All the
+  time that it had left comes off under `stopped_early`.
 - During a power cut, the time remaining is what it would be if the power came back now.
 - A power cut in the balance or the spin starts that over from a new balance. Any other stage waits.
 - A cancel in the last stage is accepted, and changes nothing.
 - A fault is named in `STATUS` as soon as it's found, but the cycle is `running` until its last
-  stage ends. If that stage can't drain, `drain_failed` replaces the earlier fault or cancel.
+  stage ends or it's released. If that stage can't drain, `drain_failed` replaces the earlier fault or
+  cancel.
 - The imbalance can grow as the laundry dries. The spin then slows at once and for good, with no
   extra time, or stops as `unbalanced`.
 - `spin_rpm` is the last speed that was chosen, even if the cycle stopped before the drum reached
