@@ -43,6 +43,7 @@ or JSON, or `ERR word`. Times are simulated seconds since the washer was new.
 | `UNLOAD` | Takes out all the laundry. |
 | `START roommate program detergent_ml` | Locks the door and starts a cycle, with 0 to 500 ml of detergent. Replies with its id, which counts from 1. |
 | `CANCEL` | Skips to the last stage, which brakes, drains and unlocks. |
+| `RELEASE` | In a power cut, unlocks the door by hand and ends the cycle at once. See below. |
 | `STATUS` | The time, power, door, sensors, parts, meters and `last_event`. Its `cycle` is null, or has a receipt's fields. |
 | `DRUM` | Each garment, with its wet weight and the angle that it clings at, or null if it's loose. |
 | `RECEIPT id` | A cycle that has ended. Its `state` is `finished`, `canceled` or `faulted`. |
@@ -61,6 +62,18 @@ These errors change nothing: `bad_arguments`, `drum_full`, `door_open`, `door_cl
 
 After `maybe_saved` or no reply, a command may still take effect, and queries don't wait for it. So
 send `ADVANCE 0` until it gets `OK`, and then look at `STATUS` or `DRUM` before you try again.
+
+## Getting the laundry out in a power cut
+`RELEASE` is the cord that unlocks the door. It takes no time or energy, and leaves any water in the
+tub. The cycle ends there and doesn't resume. Its receipt is `canceled`, even in the last stage, or
+`faulted` if a fault was already named, and the time that it had left comes off under `stopped_early`.
+If the door isn't locked, `RELEASE` gets `OK` and changes nothing. A locked one gives `door_locked`:
+
+| While | So |
+|-|-|
+| the power is on | Use `CANCEL`. |
+| the drum is turning | Try again once `rpm` is 0. From full speed it coasts for 140 seconds. |
+| `level_ml` is over 4,000, which is the sill | Wait for the power, since nothing drains without it. |
 
 ## Following the washer
 Events have ids that count from 1, with no gaps, and `last_event` is the newest, or 0. An app follows
@@ -96,16 +109,16 @@ alphabetical order. A request that's refused or changes nothing makes none.
 | `loaded` | `name`, `grams`, `absorbency` | A garment goes in. |
 | `unloaded` | `garments` (how many) | Laundry comes out. |
 | `started` | `cycle` (its id), `roommate`, `program`, `finish_at` | A cycle starts, with its quote. |
-| `canceled` | `cycle` | A cancel takes effect. |
+| `canceled` | `cycle` | A cancel takes effect, or a cycle with no earlier cancel or fault is released. |
 | `fault` | `cycle`, `fault` | A fault is named or replaced. |
 | `delay` | `cycle`, `reason`, `seconds`, `finish_at` | A delay changes by `seconds`, perhaps negative, which moves the finish to `finish_at`. |
 | `stage` | `cycle`, `stage` | The cycle enters its first stage, or a different one. |
 | `ended` | `cycle`, `state` | A cycle ends. |
 | `door` | `door` | The door becomes `open`, `closed` or `locked`. |
 
-A power cut's seconds are told in one `delay` when the power comes back, and any spinning that must be
-done over is told at the cut. A `STATUS` from during the cut already has some of those seconds, so
-take the event's `finish_at`, and don't add its `seconds` to that snapshot.
+A power cut's seconds are told in one `delay` when the power comes back or the cycle is released, and
+any spinning that must be done over is told at the cut. A `STATUS` from during the cut already has
+some of those seconds, so take the event's `finish_at`, and don't add its `seconds` to that snapshot.
 
 ## How it washes
 
@@ -143,7 +156,7 @@ plus the `delays`:
 | `extra_rinse` | The last rinse had over 500 ppm of detergent in it. |
 | `slow_fill`, `slow_heat`, `slow_drain` | A stage wasn't done on time, so it was extended by the pace so far. |
 | `power_cut` | The time without power, and any spinning that had to be done over. |
-| `stopped_early` | What a fault or a cancel skipped. |
+| `stopped_early` | What a fault, a cancel or a release skipped. |
 
 | Fault | Why | To see it |
 |-|-|-|

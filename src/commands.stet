@@ -14,6 +14,7 @@ pub fn run(edit state: State, command: Command) -> Text {
       state.operate(washer => washer.set_condition(part, condition))
     :set_power(is_on) => state.operate(washer => washer.set_power(is_on))
     :cancel => state.operate(washer => washer.cancel())
+    :release => state.release()
     :start(order) => return "OK {state.start(order)}"
     :advance(seconds) => {
       state.advance(seconds)

@@ -237,6 +237,13 @@ pub fn Cycle.wait_for_power(edit self) {
   @schedule.lose_second(:power_cut)
 }
 
+// Ends it at once, without the last stage. So unlike a cancel, this always skips something.
+pub fn Cycle.abandon(edit self) {
+  if @outcome is :finished { @outcome = :canceled }
+  @schedule.end_stage(:stopped_early)
+  @schedule.drop_upcoming(:stopped_early)
+}
+
 // ## Filling, heating and draining
 
 // The job that this stage has to get done, if it has one, and how far it is from that.

@@ -47,7 +47,7 @@ pub fn Snapshot.of(washer: Washer) -> Snapshot {
 }
 
 // The seconds that it has waited for power are left out, so they show as one delay when that's
-// back.
+// back, or when the cycle is released.
 fn Progress.of(run: Run, waited: Seconds) -> Progress {
   claim every reason: Reason { result.delay(reason) == told_delay(run, waited, reason) }
 

@@ -131,8 +131,17 @@ pub fn Hardware.unlock_door_if_safe(edit self) {
   claim if @has_power and @rpm == 0 and @tub.level_ml <= sill_ml { @door is not :locked }
   claim if not @has_power { @door == old @door }
 
-  if @door is :locked and @has_power and @rpm == 0 and @tub.level_ml <= sill_ml { @door = :closed }
+  if @door is :locked and @has_power and @is_safe_to_open() { @door = :closed }
 }
+
+// The cord moves the latch when there's no power to, but it's held by the same interlock.
+pub fn Hardware.release_door(edit self) {
+  if @door is not :locked { return }
+  if @has_power or not @is_safe_to_open() { fail Refusal.door_locked }
+  @door = :closed
+}
+
+fn Hardware.is_safe_to_open(self) -> Bool { @rpm == 0 and @tub.level_ml <= sill_ml }
 
 pub fn Hardware.load(edit self, take garment: Garment) {
   @check_door_is_open()

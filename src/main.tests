@@ -165,6 +165,49 @@ test "when several clients advance at once, each second passes once" {
   })
 }
 
+// ## Releasing the door in a power cut
+
+test "a released cycle is charged once, and doesn't resume after a crash or with the power" {
+  with_server(() => {
+    for request in [
+      "LOAD jeans 700 150",
+      "LOAD towel 600 300",
+      "LOAD shirt 200 150",
+      "CLOSE",
+      "START ann cotton 250",
+      "ADVANCE 4000",
+      "POWER off",
+      "ADVANCE 600",
+      "RELEASE",
+      "OPEN",
+      "UNLOAD",
+    ] {
+      expect send("before", request).starts_with("OK")
+    }
+
+    if each(false, true) { power_loss() } else { kill() }
+    start([])
+    for request in ["POWER on", "ADVANCE 7200"] { expect send("after", request).starts_with("OK") }
+    expect send("after", "STATUS").contains(`"cycle":null`)
+
+    receipt = send("after", "RECEIPT 1")
+    expect receipt.contains(`"state":"canceled"`) and receipt.contains(`"finish_at":4600,`)
+    expect receipt.contains(
+      `"delays":{"load_size":-517,"extra_rinse":294,"retumble":75,"power_cut":983,`
+        + `"stopped_early":-610}`
+    )
+
+    used = `{"water_ml":50800,"energy_joules":1455872}`
+    expect send("after", "TOTALS").replace(used, "USED")
+      == `OK {"meters":USED,"running":{"water_ml":0,"energy_joules":0},`
+        + `"roommates":{"ann":{"cycles":1,"used":USED}}}`
+    expect send("after", "EVENTS 35").replace(used, "USED")
+      == `OK {"events":[{"id":36,"at":4600,"kind":"door","meters":USED,"door":"open"},`
+        + `{"id":37,"at":4600,"kind":"unloaded","meters":USED,"garments":3},`
+        + `{"id":38,"at":4600,"kind":"power","meters":USED,"has_power":true}],"last_event":38}`
+  })
+}
+
 // ## The running clock
 
 fn simulated_now(connection: Str) -> Int {

@@ -22,6 +22,7 @@ pub type Command =
   | unload
   | start(Order)
   | cancel
+  | release
   | set_power(is_on: Bool)
   | advance(AdvanceSeconds)
   | set_condition(Part, Condition)
@@ -43,6 +44,7 @@ pub fn parse(line: [u8]) -> Request {
     ["ADVANCE", seconds] =>
       :command(:advance(AdvanceSeconds.of(parse_number(seconds)) else fail Refusal.bad_arguments))
     ["CANCEL"] => :command(:cancel)
+    ["RELEASE"] => :command(:release)
     ["POWER", "on"] => :command(:set_power(true))
     ["POWER", "off"] => :command(:set_power(false))
     ["PART", part, condition] => :command(
@@ -58,7 +60,7 @@ pub fn parse(line: [u8]) -> Request {
 
 fn is_command(word: Str) -> Bool {
   word is "STATUS" | "DRUM" | "RECEIPT" | "TOTALS" | "EVENTS" | "OPEN" | "CLOSE" | "LOAD" | "UNLOAD"
-    | "START" | "ADVANCE" | "CANCEL" | "POWER" | "PART"
+    | "START" | "ADVANCE" | "CANCEL" | "RELEASE" | "POWER" | "PART"
 }
 
 fn parse_garment(name: Str, grams: Str, absorbency: Str) -> Garment {

@@ -13,7 +13,7 @@ pub type Reason =
   | slow_heat
   | slow_drain
   | power_cut
-  | stopped_early  // The rest was dropped, for a fault or a cancel.
+  | stopped_early  // The rest was dropped, for a fault, a cancel or a release.
 
 pub type Seconds = Int where it >= 0
 

@@ -194,11 +194,18 @@ pub fn State.start(edit self, take order: Order) -> Int {
   id
 }
 
-// Carries out one command that neither starts a cycle nor takes any time.
+// Carries out one command that neither starts nor ends a cycle, and takes no time.
 pub inline fn State.operate(edit self, command: fn(edit Washer) fails Refusal) {
   before = Snapshot.of(@washer)
   command(edit @washer)
   @tell(before)
+}
+
+pub inline fn State.release(edit self) {
+  before = Snapshot.of(@washer)
+  ended = @washer.release()
+  @tell(before, ended)
+  if ended is some(receipt) { @file(receipt) }
 }
 
 pub inline fn State.advance(edit self, seconds: Seconds) {

@@ -36,7 +36,7 @@ pub type Washer {
   pub readonly now: Seconds = 0,
   pub readonly hardware: Hardware = Hardware.new(),
   pub readonly run: Run? = none,
-  pub readonly charged: Usage = Usage {},  // The total of the receipts that `tick` has returned.
+  pub readonly charged: Usage = Usage {},  // The total of the receipts that it has returned.
   pub readonly runs_started: Int = 0,
   pub readonly waited: Seconds = 0,  // By the running cycle, in a power cut that isn't over.
 }
@@ -70,8 +70,8 @@ pub type Washer {
         and after.cycle.powered_seconds >= before.cycle.powered_seconds
     }
   }
-  // Each of these four claims what it does to a cycle, and nothing else touches one.
-  claim every method except [start, cancel, set_power, tick] {
+  // Each of these five claims what it does to a cycle, and nothing else touches one.
+  claim every method except [start, cancel, set_power, release, tick] {
     identical(@run, old @run) and @hardware.has_power == old @hardware.has_power
   }
 
@@ -179,6 +179,16 @@ pub fn Washer.set_power(edit self, is_on: Bool) {
   if edit @run is some(run) {
     if is_cut { run.cycle.lose_power(@hardware.sensors()) }
   }
+}
+
+// Unlocks the door by hand in a power cut, and returns the run if that ended one.
+pub fn Washer.release(edit self) -> Run? {
+  @hardware.release_door()
+  var receipt = try @run.take()
+  receipt.cycle.abandon()
+  @waited = 0
+  @charged = @charged.plus(receipt.used)
+  receipt
 }
 
 // Lets one second pass, and returns the run if that ended it.
