@@ -660,6 +660,7 @@ type Poller {
   meters: List<Usage> = [],
   garments: Int = 0,
   dark_seconds: Int = 0,
+  is_canceled: Bool = false,  // STATUS doesn't show this until the cycle is over.
 }
 
 data SeenCycle {
@@ -713,14 +714,24 @@ fn Poller.step(edit self, line: Str) {
   if line == "UNLOAD" and @garments > 0 { news.push("unloaded {replace(edit @garments, 0)}") }
   if before.cycle is some(earlier) {
     later = after.cycle else see_receipt(@state, earlier.id)
-    if line == "CANCEL" and earlier.stage != "stop" { news.push("canceled {later.id}") }
+    is_canceling = line == "CANCEL" and earlier.stage != "stop"
+      or line == "RELEASE" and not @is_canceled and earlier.fault is none
+    if is_canceling {
+      news.push("canceled {later.id}")
+      @is_canceled = true
+    }
+
     if later.fault != earlier.fault { news.push("fault {later.id} {later.fault else "none"}") }
     if before.has_power {
       news.append(delay_lines(earlier, later))
-    } else if not after.has_power {
+    } else if not after.has_power and line != "RELEASE" {
       @dark_seconds += after.now - before.now
     } else if @dark_seconds > 0 {
-      news.push("delay {later.id} power_cut {replace(edit @dark_seconds, 0)} {later.finish_at}")
+      news.push("delay {later.id} power_cut {replace(edit @dark_seconds, 0)} {earlier.finish_at}")
+    }
+
+    if line == "RELEASE" {
+      news.push("delay {later.id} stopped_early {before.now - earlier.finish_at} {before.now}")
     }
 
     if later.stage is some(stage) and later.stage != earlier.stage {
@@ -731,6 +742,7 @@ fn Poller.step(edit self, line: Str) {
   } else if after.cycle is some(first) {
     news.push("started {first.id} {first.roommate} {first.program} {first.finish_at}")
     news.push("stage {first.id} {first.stage else "none"}")
+    @is_canceled = false
   }
 
   if after.door != before.door { news.push("door {after.door}") }
@@ -765,6 +777,8 @@ type Step =
   | advance(Pause)
   | power(Bool)
   | cut_power(Pause)
+  | release
+  | release_after_cut(Pause)
   | part(Part, Condition)
 
 type Steps = List<Step> where it.size <= 16
@@ -778,6 +792,8 @@ fn Step.lines(self) -> List<Text> {
     :advance(seconds) => ["ADVANCE {seconds}"]
     :power(is_on) => [if is_on { "POWER on" } else { "POWER off" }]
     :cut_power(seconds) => ["POWER off", "ADVANCE {seconds}", "POWER on"]
+    :release => ["RELEASE"]
+    :release_after_cut(seconds) => ["POWER off", "ADVANCE {seconds}", "RELEASE", "POWER on"]
     :part(part, condition) => ["PART {part.name} {condition.name}"]
   }
 }

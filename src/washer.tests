@@ -413,6 +413,7 @@ type Action =
   | cut_power(Wait)
   | set_condition(Part, Condition)
   | pull_door
+  | pull_cord(Wait)  // So long into a power cut.
 
 // Ticks once, and checks the rules against what a bystander could see and measure.
 fn Washer.tick_watched(edit self) {
@@ -452,6 +453,25 @@ fn Washer.tick_watched(edit self) {
   }
 }
 
+// Cuts the power and tries the cord after so many seconds. Returns the run if that ended one.
+fn Washer.pull_cord_after(edit self, seconds: Wait) -> Run? {
+  @set_power(false)
+  for _ in 0..seconds { @tick_watched() }
+  before = copy self
+  is_safe = before.hardware.rpm == 0 and before.hardware.tub.level_ml <= 4_000
+  receipt = @release() catch _ {
+    expect not is_safe and self == before
+    none
+  }
+
+  expect (@hardware.door is not :locked) == is_safe
+  expect @now == before.now
+    and @meters() == before.meters()
+    and @hardware.tub == before.hardware.tub
+  @set_power(true)
+  receipt
+}
+
 fn Washer.act(edit self, action: Action) {
   match action {
     :reload(garments) => {
@@ -475,6 +495,7 @@ fn Washer.act(edit self, action: Action) {
     }
     :set_condition(part, condition) => @set_condition(part, condition)
     :pull_door => @open_door()
+    :pull_cord(seconds) => _ = @pull_cord_after(seconds)
   }
 }
 
@@ -525,7 +546,7 @@ test "whenever a part dies and is mended, no job is given up while its part is w
 // ## What earlier cycles leave behind
 
 type Twelfth = Int where 1 <= it <= 1_000
-type Mishap = cancel | cut_power(Wait) | kill(Part)
+type Mishap = cancel | cut_power(Wait) | pull_cord(Wait) | kill(Part)
 
 // A mishap, so many seconds after a stage begins.
 type Trouble = (Stage, Wait, Mishap)
@@ -555,6 +576,7 @@ fn Washer.finish_despite(edit self, trouble: Trouble?) -> Run {
   match mishap {
     :cancel => @cancel()
     :cut_power(length) => @act(:cut_power(length))
+    :pull_cord(length) => if @pull_cord_after(length) is some(receipt) { return receipt }
     :kill(part) => @set_condition(part, :dead)
   }
 
@@ -679,6 +701,34 @@ test "wherever the pump died, the next cycle allows for the water, and senses th
   expect Part.all.all(part => not receipt.blames(part))
 
   dry = receipt_for(program, [pile])
+  expect receipt.cycle.load_grams == dry.cycle.load_grams
+  expect receipt.delay(:load_size) == dry.delay(:load_size)
+}
+
+// A release is the usual way for a different load to meet water that was left standing.
+test "after a release, the next cycle allows for the water, and senses the load that's there now" {
+  set_time_limit(120s)
+  (stage, seconds) = each((Stage.sense, 10), (:sense, 60), (:drain, 15), (:spin, 20))
+  var washer = started(:quick, [(20, 200, 200)], detergent_ml: 40)
+  washer.run_until(stage)
+  washer.run_for(seconds)
+  expect washer.pull_cord_after(140) is not none
+
+  // Ten seconds in, all the water is still in the laundry.
+  expect (washer.hardware.tub.level_ml == 0) == (seconds == 10)
+
+  washer.open_door()
+  if each(false, true) { washer.unload() }
+  for _ in 0..each(0, 10) {
+    washer.load(Garment { name: "thing", grams: 550, absorbency: 400 })
+  }
+
+  program = each(Program.all)
+  washer.act(:start(program, 0))
+  receipt = washer.finish()
+  expect Part.all.all(part => not receipt.blames(part))
+
+  dry = receipt_for(program, washer.piles())
   expect receipt.cycle.load_grams == dry.cycle.load_grams
   expect receipt.delay(:load_size) == dry.delay(:load_size)
 }
