@@ -208,6 +208,64 @@ test "a released cycle is charged once, and doesn't resume after a crash or with
   })
 }
 
+// This leaves the drum still, and the history at 9 events.
+fn cut_power_in_a_spin() {
+  for request in ["CLOSE", "START ann spin 0", "ADVANCE 200", "POWER off", "ADVANCE 3600"] {
+    expect send("ann", request).starts_with("OK")
+  }
+}
+
+const one_released_spin = `"ann":{"cycles":1,"used":{"water_ml":0,"energy_joules":46460}}`
+
+test "when three roommates release at once, the cycle ends once, and a follower hears of it" {
+  with_server(() => {
+    simulate(only: [], () => {
+      cut_power_in_a_spin()
+      (heard, replies) = tasks.all(
+        () => send("follower", "EVENTS 9 5"),
+        () => tasks.map(["ann", "bo", "cy"], name => send(name, "RELEASE")),
+      )
+      expect replies == ["OK", "OK", "OK"]
+      expect heard.ends_with(`"last_event":14}`) and send("ann", "EVENTS 9") == heard
+      expect send("ann", "TOTALS").contains(one_released_spin)
+    })
+  })
+}
+
+test "when the power comes back as a roommate releases, the cycle either ends or resumes" {
+  with_server(() => {
+    simulate(only: [], () => {
+      cut_power_in_a_spin()
+      (released, restored) = tasks.all(() => send("ann", "RELEASE"), () => send("bo", "POWER on"))
+      expect restored == "OK" and send("ann", "ADVANCE 600") == "OK 4400"
+      receipt = json.parse(send("ann", "RECEIPT 1").trim_prefix("OK "))
+      expect (released, receipt.at("state").text(), receipt.at("finish_at").int()) is (
+        "OK",
+        "canceled",
+        3_800,
+      ) | ("ERR door_locked", "finished", 4_230)
+    })
+  })
+}
+
+test "whatever fails in a release, the door, the receipt and the events are saved together" {
+  with_server(() => {
+    cut_power_in_a_spin()
+    reply = simulate(() => send("ann", "RELEASE"))
+    status = look_after_doubt("bo", "STATUS")
+    if send("bo", "RECEIPT 1").starts_with("OK") {
+      expect reply != "ERR not_saved"
+      expect status.contains(`"door":"closed"`) and status.ends_with(`null,"last_event":14}`)
+    } else {
+      expect reply != "OK"
+      expect status.contains(`"door":"locked"`) and status.ends_with(`}},"last_event":9}`)
+    }
+
+    expect send("bo", "RELEASE") == "OK" and send("bo", "STATUS").ends_with(`"last_event":14}`)
+    expect send("bo", "TOTALS").contains(one_released_spin)
+  })
+}
+
 // ## The running clock
 
 fn simulated_now(connection: Str) -> Int {

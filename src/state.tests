@@ -58,8 +58,8 @@ test "a receipt can't be changed" {
 
 // ## A washer that was saved before there was a history
 
-test "a cycle that was saved in a power cut tells only what happens from then on" {
-  // This lost power 200 seconds into `spin`, and has waited for 500.
+// This lost power 200 seconds into `spin`, and has waited for 500.
+fn saved_in_a_cut() -> State {
   saved = codec.from_base64(
     "hQdk/pw6qTKuRrKFyATYXbtjjHc2nYIraunGABl8tQGDIltPW1uFQ2FubsAN0QAAicYjzivdLJtS6mUIgeLT"
       + "zt4r5AAYyBl4BYKWJ9hpAACIEwV3Eg0Tliexe6qNTs86/hnkAcBxCmLADdHAtuEAhA8qT1vQhlq/GUAfwA3R"
@@ -68,6 +68,11 @@ test "a cycle that was saved in a power cut tells only what happens from then on
   ) else panic("it's base64")
   var state = State { washer: bytes.try_decode<Washer>(saved) else panic("it didn't open") }
   state.tabs.insert("ann", Tab {})
+  state
+}
+
+test "a cycle that was saved in a power cut tells only what happens from then on" {
+  var state = saved_in_a_cut()
   state.advance(40)
   expect state.history.last_id == 0
 
@@ -81,4 +86,18 @@ test "a cycle that was saved in a power cut tells only what happens from then on
     (1_170, :ended(1, :finished)),
     (1_170, :door(:closed)),
   ]
+}
+
+test "a cycle that was saved in a power cut can be released" {
+  var state = saved_in_a_cut()
+  state.advance(40)
+  state.release()
+  expect state.history.page(0).map(((_, event)) => event.change) == [
+    :canceled(1),
+    :delay(1, :power_cut, 40, 1_170),
+    :delay(1, :stopped_early, -430, 740),
+    :ended(1, :canceled),
+    :door(:closed),
+  ]
+  expect state.receipts.get(1)?.used == state.washer.meters()
 }

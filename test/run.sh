@@ -71,6 +71,20 @@ for _ in $(seq 200); do
 done
 expect_reply TOTALS 'OK *"ann":{"cycles":1,*"bo":{"cycles":1,*'
 
+# The largest load is released after a day without power, and stays so through a crash.
+crash_server
+start_server --speed 0
+expect_reply 'START cy spin 0' 'OK 3'
+expect_reply 'ADVANCE 70' 'OK *'
+expect_reply 'POWER off' OK
+expect_reply RELEASE 'ERR door_locked'
+expect_reply 'ADVANCE 86400' 'OK *'
+expect_reply RELEASE OK
+crash_server
+start_server --speed 3600
+expect_reply 'RECEIPT 3' 'OK *"state":"canceled"*"remaining_seconds":0,*"stopped_early":-430}*'
+expect_reply OPEN OK
+
 # A wait doesn't hold up a shutdown.
 ask STATUS
 last=${reply##*:}
