@@ -239,6 +239,8 @@ pub fn Cycle.wait_for_power(edit self) {
 
 // Ends it at once, without the last stage. So unlike a cancel, this always skips something.
 pub fn Cycle.abandon(edit self) {
+  claim @follows_release_of(old self)
+
   if @outcome is :finished { @outcome = :canceled }
   @schedule.end_stage(:stopped_early)
   @schedule.drop_upcoming(:stopped_early)

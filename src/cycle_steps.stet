@@ -62,6 +62,14 @@ pub spec fn Cycle.follows_cut_in(self, before: Cycle) -> Bool {
     and @has_only_moved(before, :power_cut)
 }
 
+// A release takes off all the time that was left. It's a cancel, unless a fault was already named.
+pub spec fn Cycle.follows_release_of(self, before: Cycle) -> Bool {
+  @outcome == (if before.outcome is :faulted(_) { before.outcome } else { :canceled })
+    and @schedule.remaining() == 0
+    and @schedule.has_added(before.schedule, :stopped_early, -before.schedule.remaining())
+    and @has_only_moved(before, :stopped_early)
+}
+
 spec fn Cycle.has_just_stopped(self, before: Cycle, outcome: Outcome) -> Bool {
   @outcome == outcome
     and @schedule.stage is :stop

@@ -202,6 +202,8 @@ pub inline fn State.operate(edit self, command: fn(edit Washer) fails Refusal) {
 }
 
 pub inline fn State.release(edit self) {
+  claim if succeeds { @has_told_since(old self) and @has_receipts_of(old self) }
+
   before = Snapshot.of(@washer)
   ended = @washer.release()
   @tell(before, ended)

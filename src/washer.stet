@@ -183,6 +183,47 @@ pub fn Washer.set_power(edit self, is_on: Bool) {
 
 // Unlocks the door by hand in a power cut, and returns the run if that ended one.
 pub fn Washer.release(edit self) -> Run? {
+  // In a power cut it always works once it's safe. It takes no time, water or energy.
+  claim succeeds
+    == (old @hardware.door is not :locked
+      or not old @hardware.has_power
+        and old @hardware.rpm == 0
+        and old @hardware.tub.level_ml <= 4_000)
+  claim if fails or old @hardware.door is not :locked {
+    identical(self, old self)
+  } else {
+    @hardware.door is :closed and @run is none
+  }
+
+  claim @now == old @now and @meters() == (old self).meters()
+  claim @hardware.has_power == old @hardware.has_power
+    and identical(@hardware.tub, old @hardware.tub)
+
+  // Whoever started the cycle gets its receipt, and pays for just what it used.
+  claim if succeeds {
+    if old @run is some(run) {
+      result is some(receipt)
+        and receipt.id == run.id
+        and receipt.order == run.order
+        and receipt.used == run.used
+        and receipt.cycle.follows_release_of(run.cycle)
+        and @charged == old @charged.plus(run.used)
+    } else {
+      result is none
+    }
+  }
+
+  // It ends now, which is the time that was quoted plus the listed delays.
+  claim if succeeds and result is some(receipt) and old @run is some(run) {
+    receipt.cycle.schedule.remaining() == 0
+      and receipt.started_at == run.started_at
+      and receipt.cycle.schedule.quoted == run.cycle.schedule.quoted
+      and @now
+        == receipt.started_at
+          + receipt.cycle.schedule.quoted
+          + receipt.cycle.schedule.delays.values().sum()
+  }
+
   @hardware.release_door()
   var receipt = try @run.take()
   receipt.cycle.abandon()
