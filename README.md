@@ -15,8 +15,8 @@ also keeps a history, which an app can catch up on and wait for.
 names. There's no sign-in, so only listen where you trust every caller.
 
 Receipts are kept in memory too, and a million take about 440 MB. Once three quarters of the memory is
-used, a cycle's end gets `not_saved`, and its door stays locked until there's more. The history takes
-about 2 MB, which may come out of the last quarter.
+used, a cycle's end gets `not_saved`, even by `RELEASE`, and its door stays locked until there's more.
+The history takes about 2 MB, which may come out of the last quarter.
 
 In another bash shell, wash a lopsided load with too much soap:
 
@@ -173,16 +173,24 @@ Mend the pump, and run `spin`.
 These are about the simulated machine, whatever is done to it.
 
 **The door** is locked whenever the drum is turning or the water is above the sill, with or without
-power, and for as long as a cycle runs. Every cycle that doesn't end in `drain_failed` leaves the tub
-drained and the door unlocked. Between cycles, it's locked only if the water is above the sill.
+power, and for as long as a cycle runs. Every cycle that isn't released and doesn't end in
+`drain_failed` leaves the tub drained and the door unlocked. Between cycles, it's locked only if the
+water is above the sill.
+
+**A release** unlocks a locked door just when the power is off, the drum is still and the water is no
+higher than the sill. Otherwise it changes nothing. It takes no time, and leaves the tub and the meters
+as they were. The cycle ends there, as `canceled` unless it had a fault, which it keeps. Whoever started
+it is charged what it had used. The time that it had left comes off under `stopped_early`, and no other
+delay moves.
 
 **The drum** never turns faster than the measured imbalance allows, and that's measured afresh each
 second. From 100 rpm up every garment clings, so none is left out for being loose. No spin that's
 allowed shakes it more than 1,200 g does at 1,000 rpm. How the imbalance is worked out from the
 garments is only tested.
 
-**Every cycle ends** within seven hours of having power. It does so with no time remaining, and at
-exactly the quoted time plus the listed delays. A cycle's reply has those same times and delays.
+**Every cycle ends** within seven hours of having power. Released or not, it does so with no time
+remaining, and at exactly the quoted time plus the listed delays. A cycle's reply has those same times
+and delays.
 
 Letting time pass never panics or hangs, and there's always a place for the receipt, if memory and
 disk allow. That proof stops where a number grows too large to count, such as the clock at 10^18
@@ -208,7 +216,7 @@ also has what was left in that water.
 - `power_cut` has every second without power, and any more only for a cut in the balance or the spin.
   Such a cut starts over from a new balance, and the fourth is `power_unsteady`. A second `POWER off`
   isn't a new cut.
-- `stopped_early` only comes with a fault or a cancel.
+- `stopped_early` only comes with a fault, a cancel or a release.
 - `overloaded` needs over 30 liters soaked up, and `too_sudsy` suds after two extra rinses.
   `unbalanced` needs a load that no spin is safe for, after six retumbles or in the spin. The three
   `_failed` faults are only named when that job's time is up and it isn't done.
@@ -224,9 +232,9 @@ roommate's water, energy and count of cycles are the sums of their receipts. The
 the water that's in the machine plus what has left it.
 
 **The history** gives every cycle one `started` event and, once it's over, one `ended`, whose meters
-differ by just what its receipt charges. While the power is on, a cycle's `delay` events add up to its
-`delays`, reason by reason. Those events are saved in the same change as what they tell. The newest
-10,000 events are kept, with no gaps, and no later change alters one or reuses its id.
+differ by just what its receipt charges. While the power is on, and once it's over, a cycle's `delay`
+events add up to its `delays`, reason by reason. Those events are saved in the same change as what they
+tell. The newest 10,000 events are kept, with no gaps, and no later change alters one or reuses its id.
 
 That's proved one change at a time, so it counts events that have since been dropped. It leaves out a
 cycle that was running before the washer had a history, and any one change with over 10,000 events.
