@@ -170,7 +170,16 @@ After `drain_failed`, the door stays locked if the water is above the sill, whic
 Mend the pump, and run `spin`.
 
 ## What's proved
-These are about the simulated machine, whatever is done to it.
+These hold for the simulated machine, whatever is done to it. They share three gaps, which are only
+tested:
+- **The replies.** It's proved that a cycle's reply has the right roommate, quote, finish time, time
+  remaining, delays, sensed load and usage. The rest of what a caller is told isn't, including a
+  cycle's `state` and `fault`, the door and sensors in `STATUS`, `TOTALS` and `EVENTS`.
+- **The washing itself.** The proofs cover what a cycle decides and what it lists. They don't show that
+  it goes through the stages above, or that a spin really spins and a rinse really rinses.
+- **The numbers that it works from.** The proofs take as given the tables of programs and speeds, the
+  water levels, each stage's planned time and the physics. That includes the sensors, what each part
+  draws, how much water a garment holds, and how the imbalance is worked out.
 
 **The door** is locked whenever the drum is turning or the water is above the sill, with or without
 power, and for as long as a cycle runs. Every cycle that isn't released and doesn't end in
@@ -184,76 +193,77 @@ it is charged what it had used. The time that it had left comes off under `stopp
 delay moves.
 
 **The drum** never turns faster than the measured imbalance allows, and that's measured afresh each
-second. From 100 rpm up every garment clings, so none is left out for being loose. No spin that's
-allowed shakes it more than 1,200 g does at 1,000 rpm. How the imbalance is worked out from the
-garments is only tested.
+second. From 100 rpm up every garment clings, so no garment is missed for being loose. No spin that's
+allowed shakes the machine more than an imbalance of 1,200 g does at 1,000 rpm.
 
-**Every cycle ends** within seven hours of having power. Released or not, it does so with no time
-remaining, and at exactly the quoted time plus the listed delays. A cycle's reply has those same times
-and delays.
+**Every cycle ends** within seven hours, not counting time without power. However it ends, it does so
+with no time remaining, and at exactly the quoted time plus the listed delays.
 
-Letting time pass never panics or hangs, and there's always a place for the receipt, if memory and
-disk allow. That proof stops where a number grows too large to count, such as the clock at 10^18
-seconds or the water meter at a billion liters. Those limits, in src/counters.stet, are checked each
-second. That a million cycles stay under them is only worked out by hand.
+**Letting time pass** never panics or hangs, and a cycle's receipt can always be filed if memory and
+disk allow. That's proved until a number grows too large to count, such as the clock at 10^18 seconds
+or the water meter at a billion liters. That a million cycles stay under those limits, which are in
+src/counters.stet, is only worked out by hand.
 
 **The sensed load** is half the weight of the water that the garments can hold, however wet they
 were at the start, and the cycle is fitted to that. Every program but `spin` begins by sensing.
-Laundry that can hold over 30 liters goes from there to the last stage, and no other is called
-`overloaded`.
+Laundry that can hold over 30 liters is never washed, but skips from sensing to the last stage. No
+other laundry is called `overloaded`.
 
-**A cycle that starts with no water** in the tub or the laundry has only its own detergent. Any other
-also has what was left in that water.
+**A cycle starts with only its own detergent** if the tub and the laundry are dry. Otherwise it also
+has what was left in their water.
 
-**Each delay and fault has its cause,** going by what the sensors showed in that second:
+**Each delay and fault has its cause,** going by what the sensors showed in that second. A job, here, is
+filling, heating or draining, and it's late if its time is up and it isn't done.
 - A retumble or a slow spin is only added for a load that's too lopsided for its program, and an
   extra rinse for suds in the last rinse. Each retumble is listed as 75 seconds, and a slow spin
   as 120.
-- `slow_fill`, `slow_heat` and `slow_drain` only grow when that job's time is up and it isn't done,
-  and only shrink once it is. That doesn't prove that a part is damaged.
+- `slow_fill`, `slow_heat` and `slow_drain` only grow when that job is late, and only shrink once it's
+  done. The three `_failed` faults are only named for a late job too.
 - `load_size` is only set as sensing ends. It's never positive for a load that soaked up less than
   the average, or negative for one that soaked up more.
-- `power_cut` has every second without power, and any more only for a cut in the balance or the spin.
-  Such a cut starts over from a new balance, and the fourth is `power_unsteady`. A second `POWER off`
-  isn't a new cut.
+- `power_cut` counts every second without power. It only adds more for a cut in the balance or the
+  spin, which starts over from a new balance. The fourth such cut is `power_unsteady`. A second
+  `POWER off` isn't a new cut.
 - `stopped_early` only comes with a fault, a cancel or a release.
 - `overloaded` needs over 30 liters soaked up, and `too_sudsy` suds after two extra rinses.
-  `unbalanced` needs a load that no spin is safe for, after six retumbles or in the spin. The three
-  `_failed` faults are only named when that job's time is up and it isn't done.
-- The cycle also acts on each cause. After a balance it retumbles, spins or gives up as described
-  above, suds get a rinse or a fault, and a late job gets more time or its fault.
+  `unbalanced` needs a load that no spin is safe for, after six retumbles or in the spin.
+- The cycle also decides what to do about each cause. After a balance it chooses a retumble, a speed
+  or `unbalanced`, as described above. Suds get an extra rinse or a fault, and a late job gets more
+  time or its fault.
 
-The sizes of the other delays are only tested. So is that a late job isn't given up while its part is
-working and its stage has time.
+The sizes of the other delays are only tested. So is that a late job means a damaged part, and that a
+job isn't given up while its part is working and its stage has time.
 
 **The meters** equal what's on the receipts plus what the running cycle has used. Every cycle that
 has ended has one receipt, which names the roommate who started it and is never altered. Each
 roommate's water, energy and count of cycles are the sums of their receipts. The water meter equals
 the water that's in the machine plus what has left it.
 
-**The history** gives every cycle one `started` event and, once it's over, one `ended`, whose meters
-differ by just what its receipt charges. While the power is on, and once it's over, a cycle's `delay`
-events add up to its `delays`, reason by reason. Those events are saved in the same change as what they
-tell. The newest 10,000 events are kept, with no gaps, and no later change alters one or reuses its id.
+**The history** gives every cycle one `started` event and, once it's over, one `ended`. Their meters
+differ by just what its receipt charges. A cycle's `delay` events add up to its `delays`, reason by
+reason, except while it's waiting for power. Those events are saved together with what they tell of.
+The newest 10,000 events are kept, with no gaps. None is altered, and no id is used twice.
 
-That's proved one change at a time, so it counts events that have since been dropped. It leaves out a
-cycle that was running before the washer had a history, and any one change with over 10,000 events.
-That none makes so many is only worked out by hand. The other kinds of event, the other fields (`at`
-and `finish_at` among them), their order and what `EVENTS` replies with are only tested, against an app
-that polls `STATUS` every second.
+Those sums include events that have since been dropped. They leave out a cycle that was already running
+when the washer first got a history. They also suppose that no one command or step of the clock makes
+over 10,000 events, which is only worked out by hand. The other kinds of event, the other fields (`at`
+and `finish_at` among them) and the events' order are only tested, against an app that polls `STATUS`
+every second.
 
 The proofs about receipts, totals and the history cover every command and the running clock, starting
-from a new data folder. They take the store's word that it keeps its rows.
+from a new data folder. They assume that what's saved is read back unchanged.
 
-**Checked on every change too,** which isn't saved if they fail: a receipt is never altered, all
-that's charged is on a receipt, and each roommate's totals move with their receipts.
+**Also checked before each change is saved:** a receipt is never altered, all that's charged is on a
+receipt, and each roommate's totals move with their receipts.
 
-**Only tested:** the physics, including the sensors and what each part draws; how long each stage is
-planned to take; that sound parts are never blamed, whatever came before; that draining and
-unloading leave nothing for the next cycle to rinse out; that a spin slows for good; that the other
-commands and the queries don't panic; the protocol, and the rest of its replies; the pace of the
-running clock; waiting for events; that none is told before it's saved; that the history refuses no
-command when memory is short (slow/memory.sh); and that confirmed commands and events survive a crash.
+**Also only tested:**
+- Confirmed commands and events survive a crash, and no event is told before it's saved.
+- Sound parts are never blamed, whatever came before.
+- Draining and unloading leave nothing for the next cycle to rinse out.
+- A spin that has been slowed stays slow.
+- Queries, and commands other than `ADVANCE`, don't panic.
+- The history refuses no command when memory is short (slow/memory.sh).
+- Reading requests, waiting for events, and the pace of the running clock.
 
 ## The code
 From the inside out, in src/:
