@@ -53,3 +53,50 @@ Six slips were put in a scratch copy together, and all 239 claims were still pro
 turned in a spin, an extra rinse took in no water, a speed in the imbalance table was wrong, garments
 held half their water, `TOTALS` showed that nobody had used anything, and a canceled receipt said
 `finished`. The program has none of these slips, but README.md should say that the proofs leave them out.
+
+## 2027-01-09, of e96cf43
+**No bug was found.** This second review looked where the one above didn't.
+
+### What was tried
+All of it was over TCP, against the built server.
+- Long waits: 60-second ones with half a line, 50,000 requests or a half close behind them, eleven in a
+  row on one connection, and ten minutes of silence. With 300 followers for ten minutes, neither memory
+  nor the data folder grew.
+- 9,600 cycles aimed at states that random commands rarely reach: laundry soaked past 30 liters by
+  repeated starts, over 27 liters standing, and runs of power cuts around the balance and the spin. No
+  sound part was blamed, and every cycle with sound parts ended drained and unlocked.
+- 72 runs with an I/O error, a full disk or a kill set for chosen writes and syncs, with four callers and
+  a follower. The fault showed in 37. Also 40 kills over 16,751 receipts, and five handovers to a second
+  server (`STET_TAKE_OVER`) while busy. Nothing that was confirmed or told was lost or doubled.
+- A data folder inside another, among someone's own files, and moved, swapped or overwritten in use.
+- 120,000 `TOTALS` in one stream with 1,000 roommates, which held up neither the clock nor another caller.
+- Bad options, IPv6, an HTTP request, numbers past 64 bits, and README.md's examples.
+
+### For the owner to decide
+NOTES.md names each of these gaps, so none is counted as a bug. Each was seen on a new washer, and
+isn't among the five above. The worst is first.
+
+1. **README.md's way to retry safely can still do a command twice.** Send `EVENTS 0 60` and
+   `LOAD towel 600 300` on one connection, get no reply for two seconds, and close it. On another,
+   `ADVANCE 0` gets `OK` and `DRUM` is empty, so send the `LOAD` again. Its event ends the abandoned wait,
+   the first `LOAD` then runs, and the drum has two towels. README.md does say to wait on a connection of
+   its own, but only because of the holdup. Should requests have ids?
+2. **A `delicate` wash can be far too warm, a week after a hot one.** Send `LOAD towel 200 300` 40 times,
+   `CLOSE`, `START ann hot 0`, `ADVANCE 4000`, `CANCEL`, and `ADVANCE 86400` seven times. Then send `OPEN`,
+   `LOAD silk 100 100`, `CLOSE`, `START bo delicate 0` and `ADVANCE 2000`. It washes at 44 °C in place of
+   30, and its receipt is `finished` with no sign of that. Should water cool?
+3. **Standing water can add 18 minutes in which nothing is heated.** Send `LOAD towel 250 300` 40 times,
+   `CLOSE`, `START ann rinse 0`, `ADVANCE 620`, `PART pump dead`, `ADVANCE 9000`, `PART pump ok` and
+   `START bo hot 0`. The `heat` stage goes on for 1,084 seconds after reaching 60 °C, and bo pays for the
+   tumbling. The quote does include that time. Should the stage end once the water is hot?
+4. **An app that follows events isn't told that a spin slowed.** Send `LOAD towel 500 400`,
+   `LOAD boots 2500 0`, `CLOSE`, `START ann cotton 0` and `ADVANCE 9000`. The spin drops from 1,400 rpm to
+   800, so the laundry comes out wetter, with no event and no `slow_spin`. Only `spin_rpm` records it.
+   Should that be an event?
+
+### Also seen, and not counted
+- A caller who hangs up during a wait keeps their connection's slot until the wait ends. With a limit of
+  1,024 open files, 448 of those on an idle washer gave every newcomer `too_many_connections` for 58 seconds.
+- Just after the data folder is moved or swapped, commands still get `OK`, though they aren't in the folder
+  that's there now. Three seconds later they got `not_saved`. Copying old files over those in use goes
+  unnoticed until the next start, which is refused with exit code 4.
