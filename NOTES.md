@@ -1,10 +1,7 @@
 # Notes
 
 ## Open questions
-- Should a roommate be able to drain the tub by hand? `RELEASE` was asked to unlock the door whenever
-  the power is off, and to leave the water in the tub. That would break rule 1, so it's refused while
-  the drum is turning or the water is above the sill. A drum coasts to a stop, but nothing drains
-  without power, so a cut in a wash or a rinse still locks the laundry in until the power is back.
+None.
 
 ## Rules that must always hold
 1. The door is never unlocked while the drum is turning or the water is above the sill, even during
@@ -36,6 +33,8 @@ when the washer first got a history.
 
 ## Other rules
 - There's no sign-in. Any caller may run a cycle under any roommate's name, or break the machine.
+- A roommate's name is never removed, so each counts toward the 1,000 for good.
+- A washer has no id, so an app can miss that its data was replaced.
 - The simulation stands still while the server is down. A power cut is a command, and simulated
   time goes on through one.
 - A cycle waits for power, so only time with power counts toward the rule that every cycle ends.
@@ -50,6 +49,8 @@ when the washer first got a history.
 - The latch needs power. A locked door stays locked through a power cut even once it's safe, unless
   it's released, and an unlocked one still opens. Queries still answer, since they look at the
   simulation from outside.
+- There's no draining by hand. Water over the sill waits for the power, even if a coasting drum wrung
+  it out.
 - `RELEASE` ends the cycle at once and for good, as `canceled` even in its last stage, unless a fault
   was already named. A refused one isn't remembered, so the door doesn't unlock when the drum stops.
 - A released cycle keeps the delays that it had, even for spinning that it never did over. All the
@@ -61,7 +62,7 @@ when the washer first got a history.
   stage ends or it's released. If that stage can't drain, `drain_failed` replaces the earlier fault or
   cancel.
 - The imbalance can grow as the laundry dries. The spin then slows at once and for good, with no
-  extra time, or stops as `unbalanced`.
+  extra time and no event, or stops as `unbalanced`.
 - `spin_rpm` is the last speed that was chosen, even if the cycle stopped before the drum reached
   it.
 - A late job is only given up if its part is dead, or its stage has run for as long as it may.

@@ -96,7 +96,8 @@ Only the newest 10,000 events are kept. `ERR events_gone` means that the app has
 so it goes back to step 1. Receipts are never dropped, so it can also read `RECEIPT` for each id after
 the last cycle that it saw end, until it gets `no_such_receipt`. A cycle that ends meanwhile is in both,
 so count each id once. `ERR no_such_event` means that `after` is ahead of this washer, as when its data
-has been replaced, and the app starts again from step 1 too.
+has been replaced, and the app starts again from step 1 too. But a washer has no id, so an app can miss
+that the data was replaced: if the new history has reached `after`, it's given that one's events.
 
 Each event has `id`, `at` (the simulated time), `kind`, and `meters` as `STATUS` would show them after
 that command or second. The events of one command or second come in this order, with the delays in
