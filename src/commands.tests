@@ -290,6 +290,77 @@ test "detergent stays in wet laundry, and is still there for the next cycle" {
   expect ask(state, "STATUS").at("suds_ppm").int() == 31_250
 }
 
+// Bo has left 2 liters of suds, and there are dry towels in the drum.
+fn after_bo() -> State {
+  var state = state_after(["CLOSE", "START bo quick 500", "ADVANCE 10", "POWER off", "ADVANCE 60"])
+  send_all(edit state, ["RELEASE", "POWER on"])
+  add_laundry(edit state, 20, "towel 200 300")
+  expect send(edit state, "STATUS").contains(`"level_ml":2000,"celsius":15,"suds_ppm":250000,`)
+  expect state.washer.now == 70 and state.history.last_id == 33
+  state
+}
+
+test "nobody pays to rinse out suds that another roommate left standing" {
+  var state = after_bo()
+  receipt = run_cycle(edit state, "cy quick 0")
+  expect receipt.contains(`"used":{"water_ml":57000,"energy_joules":1558107}`)
+  expect receipt.contains(`"state":"finished"`) and receipt.contains(`"finish_at":2612,`)
+  expect receipt.contains(`"delays":{"load_size":235}`)
+}
+
+test "standing water is pumped out with the drum still, and then sensing begins" {
+  var state = after_bo()
+  send_all(edit state, ["START cy quick 0", "ADVANCE 6"])
+  expect send(edit state, "STATUS").contains(`"rpm":0,"imbalance_grams":0,"level_ml":200,`)
+  expect ask(state, "STATUS").at("cycle").at("quoted_finish_at").int() == 2_377
+
+  send_all(edit state, ["ADVANCE 1"])
+  expect send(edit state, "STATUS").contains(`"level_ml":0,"celsius":15,"suds_ppm":0,`)
+  expect see(state).cycle?.used == Usage { water_ml: 0, energy_joules: 7 * 40 }
+  expect told(state, 33) == [
+    "34 at 70 started 2 cy quick 2377",
+    "35 at 70 stage 2 pump_out",
+    "36 at 70 door locked",
+    "37 at 77 stage 2 sense",
+  ]
+}
+
+test "a cycle's own detergent isn't pumped out with the standing water" {
+  var state = each(after_bo(), loaded_with(20, "towel 200 300"))
+  receipt = run_cycle(edit state, "cy quick 100")
+  expect receipt.contains(`"state":"finished"`) and receipt.contains(`"extra_rinses":1,`)
+  expect receipt.contains(`"water_ml":75000,`)
+}
+
+test "a dead pump stops a cycle before it adds anything to the standing water" {
+  var state = after_bo()
+  send_all(edit state, ["PART pump dead"])
+  receipt = run_cycle(edit state, "cy quick {each(0, 500)}")
+  expect receipt.contains(`"fault":"drain_failed"`) and receipt.contains(`"water_ml":0,`)
+  expect receipt.contains(`"sensed_load_grams":null,`)
+  expect send(edit state, "STATUS").contains(`"level_ml":2000,"celsius":15,"suds_ppm":250000,`)
+  expect see(state).door == "closed"
+}
+
+test "a weak pump gets more time for the standing water" {
+  var state = after_bo()
+  send_all(edit state, ["PART pump weak"])
+  receipt = run_cycle(edit state, "cy quick 0")
+  expect receipt.contains(`"state":"finished"`) and receipt.contains(`"water_ml":57000,`)
+  expect told(state, 37)[..2] == ["38 at 77 delay 2 slow_drain 7 2384", "39 at 84 stage 2 sense"]
+}
+
+test "the detergent of a cycle that never got to sensing is thrown away" {
+  var state = after_bo()
+  send_all(edit state, ["START cy quick 500", "POWER off", "RELEASE"])
+  expect ask(state, "STATUS").at("suds_ppm").int() == 250_000
+
+  send_all(edit state, ["POWER on"])
+  receipt = run_cycle(edit state, "di quick 0")
+  expect receipt.contains(`"state":"finished"`) and receipt.contains(`"extra_rinses":0,`)
+  expect receipt.contains(`"water_ml":57000,`)
+}
+
 // ## The history
 
 // An event as its id, its time, its kind and then its own fields, with its meters left out.
