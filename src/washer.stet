@@ -70,12 +70,23 @@ pub type Washer {
         and after.cycle.powered_seconds >= before.cycle.powered_seconds
     }
   }
+  // **A wash starts clean.** Its laundry meets no water that was left standing, and unless it's
+  // still wet from before, no detergent but its own.
+  claim every method {
+    if @run is some(run) and @is_sensing() and not (old self).is_sensing() {
+      spec tub = @hardware.tub
+      tub.level_ml == 0
+        and (tub.soaked_ml > 0 or tub.soap_microliters == run.order.detergent_ml * 1_000)
+    }
+  }
   // Each of these five claims what it does to a cycle, and nothing else touches one.
   claim every method except [start, cancel, set_power, release, tick] {
     identical(@run, old @run) and @hardware.has_power == old @hardware.has_power
   }
 
 pub Washer is Bytes
+
+spec fn Washer.is_sensing(self) -> Bool { @run is some(run) and run.cycle.schedule.stage is :sense }
 
 // The body is where the controller supposes it to be.
 spec fn keeps_pace(hardware: Hardware, cycle: Cycle) -> Bool {

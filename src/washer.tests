@@ -751,24 +751,46 @@ test "the time for standing water doesn't hide a weak part" {
   expect washer.finish().blames(part)
 }
 
-test "once the tub is drained and unloaded, a cycle rinses and uses water as on a new washer" (
+// Runs the cycle on a fresh load, and compares it with the same on a new washer.
+fn Washer.check_fresh_load(edit self, program: Program, detergent_ml: DetergentMl) {
+  @act(:reload(List.filled(10, (400, 200))))
+  @act(:start(program, detergent_ml))
+  receipt = @finish()
+  first = receipt_for(program, @piles(), detergent_ml)
+  expect receipt.cycle.extra_rinses == first.cycle.extra_rinses
+  expect receipt.used.water_ml == first.used.water_ml
+}
+
+test "once the laundry is unloaded, a cycle rinses and uses water as on a new washer" (
   history: History,
   program: Program,
   detergent_ml: DetergentMl,
 ) {
   set_time_limit(120s)
   var washer = washer_after(history)
-  if washer.hardware.tub.level_ml > 0 {
+  if washer.hardware.door is :locked {
     washer.act(:start(:spin, 0))
     _ = washer.finish()
   }
 
-  washer.act(:reload(List.filled(10, (400, 200))))
-  washer.act(:start(program, detergent_ml))
-  receipt = washer.finish()
-  first = receipt_for(program, washer.piles(), detergent_ml)
-  expect receipt.cycle.extra_rinses == first.cycle.extra_rinses
-  expect receipt.used.water_ml == first.used.water_ml
+  washer.check_fresh_load(program, detergent_ml)
+}
+
+// Drawn histories seldom leave water standing behind a door that opens, so this tries each way to.
+test "however water was left standing, a fresh load rinses and uses water as on a new washer" {
+  set_time_limit(120s)
+  trouble: Trouble = each(
+    (:sense, 41, :pull_cord(140)),
+    (:sense, 60, :pull_cord(140)),
+    (:drain, 15, :pull_cord(140)),
+    (:spin, 20, :pull_cord(140)),
+    (:spin, 60, :kill(:pump)),
+  )
+  var washer = started(:quick, [(20, 200, 200)], detergent_ml: 500)
+  _ = washer.finish_despite(trouble)
+  washer.set_condition(:pump, :ok)
+  expect washer.hardware.tub.level_ml > 0
+  washer.check_fresh_load(each(Program.all), each(0, 100))
 }
 
 // ## Washers that an earlier build saved
