@@ -1,7 +1,9 @@
 # Notes
 
 ## Open questions
-None.
+- Should `spin` throw its detergent away if it starts with water standing? The detergent of a cycle
+  that pumps out waits for sensing, which `spin` never does. But `spin` doesn't pump out either, so its
+  detergent goes in at `START`, whether or not any water is standing.
 
 ## Rules that must always hold
 1. The door is never unlocked while the drum is turning or the water is above the sill, even during
@@ -17,8 +19,7 @@ None.
 7. The sensed load, and whether it's `overloaded`, depend on the laundry in the drum, and not on how
    wet it was at the start.
 8. Sound parts are never blamed for a delay or a fault, whatever came before the cycle.
-9. Once the tub is drained and the laundry is unloaded, no earlier cycle adds to the next one's
-   rinses or water.
+9. Once the laundry is unloaded, no earlier cycle adds to the next one's rinses or water.
 10. While the power is on, and once it's over, a cycle's `delay` events add up to its `delays`, reason
     by reason. The finish never moves untold.
 11. Every cycle has one `started` event and, once it's over, one `ended` and one receipt. The two
@@ -68,8 +69,8 @@ when the washer first got a history.
 - A late job is only given up if its part is dead, or its stage has run for as long as it may.
 - Laundry stays in the drum, wet and perhaps soapy, until `UNLOAD` takes it and its water away.
 - Detergent that has met no water is thrown away when its cycle ends, however it ends. Detergent
-  that's in wet laundry or standing water stays with that water. It mixes with any that's there at
-  `START`, even if the cycle is canceled at once.
+  that's in wet laundry or standing water stays with that water. A cycle's own goes in at `START`,
+  even if it's canceled at once, unless it has to pump out first.
 - The quote allows for standing water, and `load_size` is what it would be without any. The washer
   can't yet tell how much of that water the laundry will soak up, so it allows time to heat all that
   could stand above the wash level. That time is spent even if it isn't needed.

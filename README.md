@@ -132,6 +132,11 @@ some of those seconds, so take the event's `finish_at`, and don't add its `secon
 | `rinse` | cold | 1,000 | sense, refill, rinse, drain, balance, spin, stop |
 | `spin` | | 1,400 | drain, balance, spin, stop |
 
+If `level_ml` is over 0 at the start, every program but `spin` begins with `pump_out`, so that the
+laundry can't soak up what another cycle left. The drum is still, and it's planned at a second for each
+300 ml, rounded up. The starter pays for its energy, and like any drain it can be `slow_drain` or
+`drain_failed`. The cycle's detergent then goes in as sensing begins, or is thrown away if it never does.
+
 The controller has no scale. It counts all the water that the laundry holds, whichever cycle put it
 there, supposes that laundry holds twice its weight, and fits the water levels and the times to
 that. `spin` senses nothing, so it takes an overloaded load too.
@@ -168,7 +173,7 @@ plus the `delays`:
 | `fill_failed`, `heat_failed`, `drain_failed` | The stage made no progress, or ran out of time. | `PART pump dead` |
 
 After `drain_failed`, the door stays locked if the water is above the sill, which is at 4 liters.
-Mend the pump, and run `spin`.
+Mend the pump, and run `spin` or any other program.
 
 ## What's proved
 These hold for the simulated machine, whatever is done to it. They share three gaps, which are only

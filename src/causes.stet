@@ -72,7 +72,7 @@ spec fn Situation.may_give_back(self, reason: Reason) -> Bool {
     :slow_spin => @is_time_up and @stage is :balance and not @is_lopsided()
     :slow_fill => @stage is :sense | :fill | :refill and not @is_underfilled()
     :slow_heat => @stage is :heat and not @is_cold()
-    :slow_drain => @stage is :drain | :stop and not @is_undrained()
+    :slow_drain => @stage is :pump_out | :drain | :stop and not @is_undrained()
     :retumble | :extra_rinse | :power_cut | :stopped_early => false
   }
 }
@@ -141,4 +141,6 @@ spec fn Situation.is_cold(self) -> Bool {
   @stage is :heat and @sensors.millicelsius < @recipe.program.celsius * 1_000
 }
 
-spec fn Situation.is_undrained(self) -> Bool { @stage is :drain | :stop and @sensors.level_ml > 0 }
+spec fn Situation.is_undrained(self) -> Bool {
+  @stage is :pump_out | :drain | :stop and @sensors.level_ml > 0
+}

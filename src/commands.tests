@@ -361,6 +361,34 @@ test "the detergent of a cycle that never got to sensing is thrown away" {
   expect receipt.contains(`"water_ml":57000,`)
 }
 
+test "pumping out waits through a power cut, and a cancel skips to the last stage" {
+  var state = after_bo()
+  send_all(edit state, ["START cy quick 100", "ADVANCE 3", "POWER off", "ADVANCE 60", "POWER on"])
+  expect see(state).cycle?.stage == "pump_out"
+    and ask(state, "STATUS").at("level_ml").int() == 1_100
+
+  var canceled = copy state
+  send_all(edit canceled, ["CANCEL", "ADVANCE 100"])
+  expect see_receipt(canceled, 2).used == Usage { water_ml: 0, energy_joules: 103 * 40 }
+
+  send_all(edit state, ["ADVANCE 9000"])
+  expect see_receipt(state, 2).used.water_ml == 75_000
+}
+
+test "detergent meets wet laundry as sensing begins, and in a spin at the start" {
+  var state = loaded_with(1, "towel 500 200")
+  send_all(edit state, ["START bo quick 0", "ADVANCE 10", "POWER off", "ADVANCE 60", "RELEASE"])
+  send_all(edit state, ["POWER on"])
+  var spun = copy state
+  send_all(edit spun, ["START cy spin 100"])
+  expect see(spun).cycle?.stage == "drain" and ask(spun, "STATUS").at("suds_ppm").int() == 50_000
+
+  send_all(edit state, ["START cy quick 100", "ADVANCE 3"])
+  expect ask(state, "STATUS").at("suds_ppm").int() == 0
+  send_all(edit state, ["ADVANCE 1"])
+  expect see(state).cycle?.stage == "sense" and ask(state, "STATUS").at("suds_ppm").int() == 100_000
+}
+
 // ## The history
 
 // An event as its id, its time, its kind and then its own fields, with its meters left out.

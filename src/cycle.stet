@@ -132,7 +132,7 @@ pub fn Cycle.outputs(self, sensors: Sensors) -> Outputs {
     :wash | :rinse | :retumble => Outputs { rpm: tumbling_rpm }
     :balance => Outputs { rpm: clinging_rpm }
     :spin => Outputs { rpm: @spin_rpm else panic("a balance comes before a spin"), pump: true }
-    :drain | :stop => Outputs { pump: true }
+    :pump_out | :drain | :stop => Outputs { pump: true }
   }
 }
 
@@ -149,7 +149,17 @@ pub fn Cycle.review(edit self, sensors: Sensors) {
   claim if @schedule.stage == old @schedule.stage and @schedule.stage is :sense | :stop {
     @schedule.spent == old @schedule.spent + 1
   } else {
-    @schedule.stage is not :sense and (@schedule.stage is not :stop or @schedule.spent == 0)
+    @schedule.stage is not :sense | :stop or @schedule.spent == 0
+  }
+
+  // Sensing only begins with the tub empty, and pumping out leads nowhere else unless it fails.
+  claim if old @schedule.stage is :pump_out {
+    @schedule.stage is :pump_out
+      or @schedule.stage is :sense and sensors.level_ml == 0
+      or @outcome is :faulted(:drain_failed)
+  } else {
+    @schedule.stage is not :pump_out
+      and (@schedule.stage is not :sense or old @schedule.stage is :sense)
   }
 
   // It only ends from the last stage, and with the water gone unless it says that it isn't.
@@ -259,7 +269,7 @@ inline fn Cycle.shortfall(self, sensors: Sensors) -> (Job, Int)? {
     :fill => (:filling, recipe.wash_level_ml() - sensors.level_ml)
     :refill => (:filling, recipe.rinse_level_ml() - sensors.level_ml)
     :heat => (:heating, recipe.millicelsius() - sensors.millicelsius)
-    :drain | :stop => (:draining, sensors.level_ml)
+    :pump_out | :drain | :stop => (:draining, sensors.level_ml)
     :wash | :rinse | :balance | :retumble | :spin => none
   }
 }
@@ -275,8 +285,8 @@ fn Cycle.follow_job(edit self, job: Job, gap: Int, sensors: Sensors) {
   claim never panics except [counters.are_full]
   claim (old self).may_react_with(self, sensors)
 
-  // A job can lose ground, as when laundry soaks up standing water or a braking drum wrings more
-  // out. So its progress is counted from its worst.
+  // A job can lose ground, as when a braking drum wrings more water out. So its progress is counted
+  // from its worst.
   @checkpoint.gap = max(@checkpoint.gap, gap)
 
   // A stage that was extended ends as soon as its job is done, and gives back the rest.
@@ -307,7 +317,7 @@ fn Cycle.complete_stage(edit self, sensors: Sensors) {
     :sense => @fit_to_load(sensors)
     :rinse => if not @schedule.upcoming.has(:rinse) { @check_suds(sensors) }
     :balance => @choose_spin(sensors)
-    :fill | :heat | :wash | :drain | :refill | :retumble | :spin | :stop => {}
+    :pump_out | :fill | :heat | :wash | :drain | :refill | :retumble | :spin | :stop => {}
   }
 }
 

@@ -5,6 +5,8 @@ part of cycle
 pub spec fn Cycle.is_on_track(self) -> Bool {
   @schedule.is_in_order()
     and (@outcome is :finished or @schedule.stage is :stop)
+    and (@schedule.stage is not :pump_out
+      or @load_grams is none and @schedule.upcoming[0] is :sense)
     and (@schedule.stage is not :sense or @load_grams is none and @lasts_at_least(sensing_seconds))
     and (@schedule.stage is not :spin or @spin_rpm is not none)
     and (@schedule.stage is not :stop or @lasts_at_least(braking_seconds))
@@ -23,6 +25,7 @@ spec fn Cycle.has_decided(self) -> Bool {
   if @schedule.left > 0 or @schedule.upcoming.is_empty() { return @is_on_track() }
   @schedule.is_rest_in_order()
     and (@outcome is :finished or @schedule.upcoming[0] is :stop)
+    and (@schedule.upcoming[0] is not :sense or @load_grams is none)
     and (@schedule.upcoming[0] is not :spin or @spin_rpm is not none)
 }
 

@@ -15,6 +15,7 @@ pub table Program | celsius: Int | wash_seconds: Int | rpm: Rpm | spin_seconds: 
 
 // No stage may run for longer than its `max_seconds`, however slow a part is.
 pub table Stage | max_seconds: Int {
+  pump_out      | 600  // Empties the tub of what earlier cycles left, with the drum still.
   sense         | 900  // Wets the laundry until it takes no more, to learn the load.
   fill          | 600
   heat          | 7_200
@@ -101,6 +102,7 @@ pub fn Recipe.seconds(self, stage: Stage) -> Int {
   // The inlet is shut a second late at worst, so a level can be this much over its mark.
   overshoot_ml = inlet_ml_per_second
   match stage {
+    :pump_out => max(1, draining_seconds(@leftover.standing_ml))
     :sense => sensing_seconds
     :fill => (@wash_level_ml() - sensing_level_ml).ceil_div(inlet_ml_per_second)
     :heat => {
@@ -113,8 +115,7 @@ pub fn Recipe.seconds(self, stage: Stage) -> Int {
     // The heaviest load is washed half as long again as an empty drum.
     :wash =>
       max(1, @program.wash_seconds + @program.wash_seconds * @soaked_ml / (2 * max_soaked_ml))
-    // Water that stands high has kept the door locked on the same load. So once that has soaked
-    // and been sensed, the water is no higher than its rinse level. Only `spin` drains before then.
+    // Only `spin` comes to a drain with the leftover water still standing.
     :drain => max(
       draining_seconds(@rinse_level_ml() + overshoot_ml),
       if @program is :spin { draining_seconds(@leftover.standing_ml) } else { 0 },

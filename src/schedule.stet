@@ -35,14 +35,16 @@ pub type Schedule {
 
 pub Schedule is Bytes
 
-// Every stage is in its place, and sensing only ever comes first.
+// Every stage is in its place, and nothing but pumping out ever comes before sensing.
 pub spec fn Schedule.is_in_order(self) -> Bool {
   @stage.may_precede(@upcoming.size) and @is_rest_in_order()
 }
 
 pub spec fn Schedule.is_rest_in_order(self) -> Bool {
   every i in 0..@upcoming.size {
-    @upcoming[i] is not :sense and @upcoming[i].may_precede(@upcoming.size - 1 - i)
+    @upcoming[i] is not :pump_out
+      and (@upcoming[i] is not :sense or i == 0 and @stage is :pump_out)
+      and @upcoming[i].may_precede(@upcoming.size - 1 - i)
   }
 }
 
@@ -51,6 +53,7 @@ pub fn Schedule.new(program: Program, leftover: Leftover = Leftover {}) -> Sched
 
   recipe = Recipe { program, leftover }
   var upcoming = program.stages()
+  if leftover.standing_ml > 0 and upcoming[0] is :sense { upcoming.insert(0, :pump_out) }
   quoted = upcoming.sum(stage => recipe.seconds(stage))
   first = upcoming.remove(0)
   Schedule { recipe, stage: first, left: recipe.seconds(first), upcoming, quoted }

@@ -48,7 +48,7 @@ pub fn Tub.fill(edit self, ml: Amount) {
 
 pub fn Tub.heat(edit self, joules: Amount) { @heat_joules += joules }
 
-// Each cycle begins with this, so detergent that the last one never wetted is thrown away here.
+// A cycle does this before it fills, so detergent that the last never wetted is thrown away here.
 // Nothing shows it or wets it between cycles, and this covers a washer that was saved with some.
 pub fn Tub.add_detergent(edit self, ml: Amount) {
   if @water_ml() == 0 { @soap_microliters = 0 }

@@ -9,7 +9,7 @@ import ./hardware {
 }
 import ./laundry { Garment }
 import ./name { Name }
-import ./program { Program, sensing_level_ml }
+import ./program { Program, sensing_level_ml, Stage }
 import ./refusal { Refusal }
 import ./schedule { Seconds }
 import ./speed { tumbling_rpm }
@@ -91,6 +91,7 @@ spec fn Washer.is_sensing(self) -> Bool { @run is some(run) and run.cycle.schedu
 // The body is where the controller supposes it to be.
 spec fn keeps_pace(hardware: Hardware, cycle: Cycle) -> Bool {
   match cycle.schedule.stage {
+    :pump_out => hardware.rpm == 0
     :sense => hardware.rpm <= tumbling_rpm and has_soaked_for(hardware, cycle.schedule.spent)
     :stop => hardware.rpm <= max(braking_seconds - cycle.schedule.spent, 0) * motor_rpm_per_second
     else => true
@@ -134,23 +135,32 @@ pub fn Washer.start(edit self, take order: Order) -> Int {
       and run.cycle.schedule.delays.is_empty()
       and run.cycle.outcome is :finished
       and run.cycle.load_grams is none
-      and (run.cycle.schedule.stage is :sense or run.order.program is :spin)
+      and run.cycle.schedule.stage
+        == if run.order.program is :spin {
+          Stage.drain
+        } else if old @hardware.tub.level_ml > 0 {
+          Stage.pump_out
+        } else {
+          Stage.sense
+        }
   } else {
     identical(self, old self)
   }
 
   // A cycle has its own detergent, and an earlier one's only if there's water to have carried it.
-  claim if succeeds {
+  // Its own is held back while that's pumped out.
+  claim if succeeds and @run is some(run) {
     spec before = old @hardware.tub
     spec carried = if before.level_ml + before.soaked_ml > 0 { before.soap_microliters } else { 0 }
-    @hardware.tub.soap_microliters == carried + old order.detergent_ml * 1_000
+    spec own_ml = if run.cycle.schedule.stage is :pump_out { 0 } else { run.order.detergent_ml }
+    @hardware.tub.soap_microliters == carried + own_ml * 1_000
   }
 
   if @run is not none { fail Refusal.busy }
   @hardware.lock_door()
-  @hardware.add_detergent(order.detergent_ml)
   @runs_started += 1
   cycle = Cycle.new(order.program, @hardware.sensors())
+  if cycle.schedule.stage is not :pump_out { @hardware.add_detergent(order.detergent_ml) }
   @run = Run { id: @runs_started, order, started_at: @now, cycle }
   @runs_started
 }
@@ -359,5 +369,10 @@ fn run_second(edit hardware: Hardware, edit run: Run) {
   }
 
   run.used = run.used.plus(read_meters(hardware).minus(before))
-  if hardware.has_power { run.cycle.review(hardware.sensors()) } else { run.cycle.wait_for_power() }
+  if not hardware.has_power { return run.cycle.wait_for_power() }
+  was_pumping_out = run.cycle.schedule.stage is :pump_out
+  run.cycle.review(hardware.sensors())
+  if was_pumping_out and run.cycle.schedule.stage is :sense {
+    hardware.add_detergent(run.order.detergent_ml)
+  }
 }

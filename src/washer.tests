@@ -257,7 +257,7 @@ test "a pump that dies during the spin isn't reported as a finished wash" {
   expect washer.hardware.door is :locked
 }
 
-test "a weak inlet gets more time when the laundry first soaks up water that was left standing" {
+test "a weak inlet gets more time after water was left standing" {
   var washer = started(:quick, [(100, 75, 400)])
   washer.run_until(:spin)
   washer.run_for(110)
@@ -784,7 +784,7 @@ test "however water was left standing, a fresh load rinses and uses water as on 
     (:sense, 60, :pull_cord(140)),
     (:drain, 15, :pull_cord(140)),
     (:spin, 20, :pull_cord(140)),
-    (:spin, 60, :kill(:pump)),
+    (:spin, 30, :kill(:pump)),
   )
   var washer = started(:quick, [(20, 200, 200)], detergent_ml: 500)
   _ = washer.finish_despite(trouble)
