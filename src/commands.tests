@@ -389,6 +389,49 @@ test "detergent meets wet laundry as sensing begins, and in a spin at the start"
   expect see(state).cycle?.stage == "sense" and ask(state, "STATUS").at("suds_ppm").int() == 100_000
 }
 
+// A dead pump has left 19,920 ml standing, and has been mended.
+fn after_failed_drain() -> State {
+  var state = loaded_with(40, "towel 250 300")
+  send_all(edit state, ["START ann rinse 0", "ADVANCE 620", "PART pump dead", "ADVANCE 9000"])
+  send_all(edit state, ["PART pump ok"])
+  expect ask(state, "STATUS").at("level_ml").int() == 19_920
+  state
+}
+
+// Lets the running cycle go on until it has left this stage, and returns the seconds spent there.
+fn time_stage(edit state: State, stage: Str) -> Int {
+  var seconds = 0
+  loop {
+    if state.washer.run?.cycle.schedule.stage.name == stage {
+      seconds += 1
+    } else if seconds > 0 {
+      return seconds
+    }
+
+    state.advance(1)
+  }
+}
+
+test "water that was left standing adds no time to the heating" {
+  var state = after_failed_drain()
+  send_all(edit state, ["START bo hot 0"])
+  expect (time_stage(edit state, "pump_out"), time_stage(edit state, "heat")) == (67, 4_116)
+
+  send_all(edit state, ["ADVANCE 9000"])
+  receipt = send(edit state, "RECEIPT 2")
+  expect receipt.contains(`"quoted_finish_at":15420,`) and receipt.contains(`"load_size":3719`)
+  expect receipt.contains(`"sensed_load_grams":15000,`)
+  expect not receipt.contains("slow_heat") and not receipt.contains("slow_drain")
+}
+
+test "a spin drains the standing water in its own first stage" {
+  var state = after_failed_drain()
+  send_all(edit state, ["START bo spin 0"])
+  expect see(state).cycle?.stage == "drain"
+  send_all(edit state, ["ADVANCE 9000"])
+  expect see_receipt(state, 2).finish_at == 10_117
+}
+
 // ## The history
 
 // An event as its id, its time, its kind and then its own fields, with its meters left out.
