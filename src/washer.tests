@@ -751,6 +751,35 @@ test "the time for standing water doesn't hide a weak part" {
   expect washer.finish().blames(part)
 }
 
+// Runs the cycle to its end, and returns how many seconds it spent in `heat`.
+fn Washer.time_heating(edit self) -> Int {
+  var seconds = 0
+  while @run is not none {
+    if @cycle().schedule.stage is :heat { seconds += 1 }
+    _ = @tick()
+  }
+
+  seconds
+}
+
+test "whatever came before, heating lasts as long as for the same load on a new washer" (
+  history: History,
+  program: Program,
+  stage: Stage,
+) {
+  set_time_limit(120s)
+  var washer = washer_after(history)
+
+  // Drawn histories seldom leave much water standing.
+  washer.act(:start(:rinse, 0))
+  _ = washer.finish_despite((stage, 0, :kill(:pump)))
+  washer.set_condition(:pump, :ok)
+
+  var first = started(program, washer.piles())
+  washer.act(:start(program, 0))
+  expect washer.time_heating() == first.time_heating()
+}
+
 // Runs the cycle on a fresh load, and compares it with the same on a new washer.
 fn Washer.check_fresh_load(edit self, program: Program, detergent_ml: DetergentMl) {
   @act(:reload(List.filled(10, (400, 200))))
