@@ -71,11 +71,11 @@ when the washer first got a history.
 - Detergent that has met no water is thrown away when its cycle ends, however it ends. Detergent
   that's in wet laundry or standing water stays with that water. A cycle's own goes in at `START`,
   even if it's canceled at once, unless it has to pump out first.
-- The quote allows for standing water, and `load_size` is what it would be without any. The washer
-  can't yet tell how much of that water the laundry will soak up, so it allows time to heat all that
-  could stand above the wash level. That time is spent even if it isn't needed.
-- A cycle that was running when the server was upgraded keeps the plan that it had, even if that
-  left out some water.
+- With a sound heater, `heat` lasts as long as it does for the same load on a new washer.
+- `load_size` is what it would be without any standing water. With over 30 liters standing, the last
+  stage is planned to be long enough to drain that, since a cancel can skip to it.
+- A cycle that was running when the server was upgraded keeps the plan that it had, even if that has
+  no `pump_out`, and the water and the heat that it had too.
 - An empty drum may be run, garments may share a name, and any program takes detergent.
 - An idle washer uses nothing, and water doesn't cool or evaporate. So laundry that's still hot from
   a canceled cycle can make the next wash warmer than its program.

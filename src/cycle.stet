@@ -8,8 +8,8 @@ import ./causes { Report, Situation }
 import ./counters { max_amount, max_count }
 import ./hardware { braking_seconds, Outputs, Sensors }
 import ./program {
-  average_soaked_ml, Leftover, max_soaked_ml, Program, Recipe, sensing_level_ml, sensing_seconds,
-  SoakedMl, Stage, StandingMl,
+  average_soaked_ml, max_soaked_ml, Program, Recipe, sensing_level_ml, sensing_seconds, SoakedMl,
+  Stage, StandingMl,
 }
 import ./schedule { Reason, Schedule, Seconds }
 import ./speed { allowed_rpm, clinging_rpm, Rpm, tumbling_rpm }
@@ -106,8 +106,7 @@ pub fn Cycle.new(program: Program, sensors: Sensors) -> Cycle {
   claim result.is_on_track() and result.outcome is :finished and result.schedule.delays.is_empty()
   claim result.restarts == 0
 
-  leftover = Leftover { standing_ml: StandingMl(sensors.level_ml), soaked_ml: unseen_ml(sensors) }
-  var cycle = Cycle { schedule: Schedule.new(program, leftover) }
+  var cycle = Cycle { schedule: Schedule.new(program, StandingMl(sensors.level_ml)) }
   cycle.take_checkpoint(sensors)
   cycle
 }

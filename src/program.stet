@@ -75,8 +75,24 @@ pub const average_soaked_ml = 8_000
 // The tub is never fuller than when a spin has wrung out the wettest load, with the pump dead.
 pub type StandingMl = Int where 0 <= it <= max_capacity_ml * 3 / 4
 
-// The water that earlier cycles left in the tub and in the laundry.
-pub data Leftover { standing_ml: StandingMl = 0, soaked_ml: Amount = 0 }
+// The water that earlier cycles left.
+pub data Leftover {
+  standing_ml: StandingMl = 0,
+  // A cycle that was saved before there was `pump_out` washes in that water, and keeps its plan.
+  is_drained_first: Bool = false,
+  soaked_ml: Amount = 0,  // In the laundry. Only such a cycle has this.
+}
+
+// The most that can stand above the wash level, and so has to be heated too.
+fn Leftover.surplus_ml(self) -> Int {
+  if @is_drained_first { return 0 }
+
+  // The load holds at least what it did at the start, so its wash level is at least this.
+  @standing_ml - (wash_level_for(@soaked_ml) + overshoot_ml)
+}
+
+// The inlet is shut a second late at worst, so a level can be this much over its mark.
+const overshoot_ml = inlet_ml_per_second
 
 // A program, fitted to a load.
 pub data Recipe {
@@ -99,16 +115,12 @@ pub fn Recipe.millicelsius(self) -> Int { @program.celsius * 1_000 }
 pub fn Recipe.seconds(self, stage: Stage) -> Int {
   claim 1 <= result <= stage.max_seconds
 
-  // The inlet is shut a second late at worst, so a level can be this much over its mark.
-  overshoot_ml = inlet_ml_per_second
   match stage {
     :pump_out => max(1, draining_seconds(@leftover.standing_ml))
     :sense => sensing_seconds
     :fill => (@wash_level_ml() - sensing_level_ml).ceil_div(inlet_ml_per_second)
     :heat => {
-      // The load holds at least what it did at the start, so its wash level is at least this.
-      lowest_level_ml = wash_level_for(@leftover.soaked_ml) + overshoot_ml
-      surplus_ml = @leftover.standing_ml - lowest_level_ml
+      surplus_ml = @leftover.surplus_ml()
       @heating_seconds(@wash_level_ml() + overshoot_ml + @soaked_ml)
         + if surplus_ml > 0 { @heating_seconds(surplus_ml) } else { 0 }
     }

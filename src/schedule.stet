@@ -2,7 +2,7 @@
 // has to be given a reason.
 import bytes { Bytes }
 import ./counters { max_count }
-import ./program { Leftover, Program, Recipe, Stage }
+import ./program { Leftover, Program, Recipe, Stage, StandingMl }
 
 pub type Reason =
   | load_size  // The load isn't the average one. This is negative for a light load.
@@ -48,12 +48,12 @@ pub spec fn Schedule.is_rest_in_order(self) -> Bool {
   }
 }
 
-pub fn Schedule.new(program: Program, leftover: Leftover = Leftover {}) -> Schedule {
+pub fn Schedule.new(program: Program, standing_ml: StandingMl = 0) -> Schedule {
   claim result.is_in_order()
 
-  recipe = Recipe { program, leftover }
+  recipe = Recipe { program, leftover: Leftover { standing_ml, is_drained_first: true } }
   var upcoming = program.stages()
-  if leftover.standing_ml > 0 and upcoming[0] is :sense { upcoming.insert(0, :pump_out) }
+  if standing_ml > 0 and upcoming[0] is :sense { upcoming.insert(0, :pump_out) }
   quoted = upcoming.sum(stage => recipe.seconds(stage))
   first = upcoming.remove(0)
   Schedule { recipe, stage: first, left: recipe.seconds(first), upcoming, quoted }

@@ -852,3 +852,20 @@ test "a cycle that was saved as it sensed wet laundry senses all of it" {
   receipt = washer.finish()
   expect receipt.cycle.load_grams == 1_000 and not receipt.blames(:heater)
 }
+
+test "a cycle that was saved with standing water, before that was pumped out, keeps its plan" {
+  // This has just started `hot` on 40 towels, with 19,920 ml standing.
+  var washer = read_saved(
+    "hgdkvGf+nDqpMq5GsoXIBNhdu2OMdzadgitq6cYAAAKDIltPW1uFQ2FubsAXWQAZlCWJxiPOK90sm1LqZQiB"
+      + "4tPO3ivkAADggpYn2GkAAIgTBXcSDROWJ7F7qo1Ozzr+GZAawCZXbcCi08D6EMCYZcCC4cAaicDM2MCC4cAa"
+      + "icDM2MCC4cBxCsAN0cC24QCEDypPW9CGWr8ZQB/AF1mCDyolQRmAJRnQTQAAYBi0wELbAOAAAAKCK2rpxhmo"
+      + "3hqFQgKJlCmoL/FGXXDclg3qDvMY/G/8AIaFGw8qsFxsbViMP7sAGYAlGVhrGajeGdBNAIH2CbgoAh5nVtHg"
+      + "g8AVLxnfMBj6GSwBRXRoaW5n"
+      + "4IPAFS8Z3zAY+hksAUV0aGluZ+CDwBUvGd8wGPoZLAFFdGhpbmfgg8AVLxnfMBj6GSwBRXRoaW5n".repeat(13)
+      + "AcCFjhqFQgIAg8sRXsdE+MCbUcCbUcCbUQEZlCU="
+  )
+  expect washer.cycle().schedule.stage is :sense
+  receipt = washer.finish()
+  expect receipt.started_at + receipt.cycle.schedule.quoted == 16_420
+  expect receipt.cycle.outcome is :finished and washer.now == 20_484
+}
