@@ -432,6 +432,22 @@ test "a spin drains the standing water in its own first stage" {
   expect see_receipt(state, 2).finish_at == 10_117
 }
 
+test "a delicate wash isn't warmed by a hot one that was canceled" {
+  var state = loaded_with(40, "towel 200 300")
+  send_all(edit state, ["START ann hot 0", "ADVANCE 4000", "CANCEL", "ADVANCE 99"])
+  expect see(state).cycle?.stage == "stop" and ask(state, "STATUS").at("celsius").int() == 60
+  send_all(edit state, ["ADVANCE 101"])
+  between = ask(state, "STATUS").at("celsius").int()
+
+  add_laundry(edit state, 1, "silk 100 100")
+  send_all(edit state, ["START bo delicate 0", "ADVANCE 2000"])
+  expect see(state).cycle?.stage == "wash" and ask(state, "STATUS").at("celsius").int() == 30
+  expect between == 15
+
+  send_all(edit state, ["ADVANCE 9000"])
+  expect see_receipt(state, 2).used.energy_joules / 10_000 == 258
+}
+
 // ## The history
 
 // An event as its id, its time, its kind and then its own fields, with its meters left out.

@@ -869,3 +869,16 @@ test "a cycle that was saved with standing water, before that was pumped out, ke
   expect receipt.started_at + receipt.cycle.schedule.quoted == 16_420
   expect receipt.cycle.outcome is :finished and washer.now == 20_484
 }
+
+test "a washer that was saved while hot starts its next cycle cold" {
+  // This is idle, after a `hot` wash was canceled at 60 degrees.
+  var washer = read_saved(
+    "hgdkvGf+nDqpMq5GsuAAAYIraunGGYA+God0MomUKagv8UZdcNyWDeoO8xj8b/wAhoUbDyqwXGxtWIw/uxrF"
+      + "/hYZQB8ZQB8ZgD4AAIH2CaECHmdW0eCDwBUvGd8wGaAPGMhFdGhpbmcBwCu7God0MgCDyxFex0T4wJtRwJtR"
+      + "wJtRABloEA=="
+  )
+  washer.act(:start(:delicate, 0))
+  expect washer.hardware.tub.millicelsius() == 15_000
+  washer.run_until(:wash)
+  expect washer.hardware.tub.millicelsius() / 1_000 == 30
+}
