@@ -47,6 +47,9 @@ data StatusReply {
 StatusReply is Json { writes_null = true }
 
 fn describe_washer(washer: Washer, last_event: Int) -> StatusReply {
+  // No heat outlasts its cycle.
+  claim washer.run is not none or result.celsius == 15
+
   sensors = washer.hardware.sensors()
   StatusReply {
     now: washer.now,

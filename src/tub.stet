@@ -11,11 +11,11 @@ pub const joules_per_liter_degree = 4_186
 pub type Amount = Int where it >= 0
 
 pub type Tub {
-  pub readonly level_ml: Amount = 0,    // Free water, which the pump can reach.
-  pub readonly soaked_ml: Amount = 0,   // Water that the laundry holds.
-  pub readonly metered_ml: Amount = 0,  // All that has ever come from the tap.
-  pub readonly gone_ml: Amount = 0,     // All that has been pumped out, or left in wet laundry.
-  heat_joules: Amount = 0,              // Counted from the temperature of the tap.
+  pub readonly level_ml: Amount = 0,     // Free water, which the pump can reach.
+  pub readonly soaked_ml: Amount = 0,    // Water that the laundry holds.
+  pub readonly metered_ml: Amount = 0,   // All that has ever come from the tap.
+  pub readonly gone_ml: Amount = 0,      // All that has been pumped out, or left in wet laundry.
+  pub readonly heat_joules: Amount = 0,  // Counted from the temperature of the tap.
   pub readonly soap_microliters: Amount = 0,
 }
   // The water meter is honest: it shows the water that's here, plus the water that has left.

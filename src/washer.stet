@@ -70,6 +70,10 @@ pub type Washer {
         and after.cycle.powered_seconds >= before.cycle.powered_seconds
     }
   }
+  // **A cycle starts cold,** so no earlier one warms it.
+  claim every method {
+    if old @run is none and @run is not none { @hardware.tub.heat_joules == 0 }
+  }
   // **A wash starts clean.** Its laundry meets no water that was left standing, and unless it's
   // still wet from before, no detergent but its own.
   claim every method {
