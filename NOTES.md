@@ -28,6 +28,7 @@
     alters one, or gives its id to another.
 13. The history never stops a cycle or refuses a command, and a wait for it holds up no other caller,
     nor the clock, nor a shutdown.
+14. No earlier cycle warms a wash.
 
 Rules 10 and 11 count events that have been dropped, and leave out a cycle that was already running
 when the washer first got a history.
@@ -77,8 +78,7 @@ when the washer first got a history.
 - A cycle that was running when the server was upgraded keeps the plan that it had, even if that has
   no `pump_out`, and the water and the heat that it had too.
 - An empty drum may be run, garments may share a name, and any program takes detergent.
-- An idle washer uses nothing, and water doesn't cool or evaporate. So laundry that's still hot from
-  a canceled cycle can make the next wash warmer than its program.
+- An idle washer uses nothing, and water doesn't evaporate.
 - While the disk can't be written, or the server is held up for over a second, the simulated clock
   stands still, and doesn't make that time up.
 - The events are the same whether time passes by one `ADVANCE`, by many, or by the running clock.

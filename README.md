@@ -137,6 +137,9 @@ laundry can't soak up what another cycle left. The drum is still, and it's plann
 300 ml, rounded up. The starter pays for its energy, and like any drain it can be `slow_drain` or
 `drain_failed`. The cycle's detergent then goes in as sensing begins, or is thrown away if it never does.
 
+Water doesn't cool within a cycle, but no heat outlasts one. Once a cycle is over, however it ended,
+`celsius` is 15, and the next starts from there.
+
 The controller has no scale. It counts all the water that the laundry holds, whichever cycle put it
 there, supposes that laundry holds twice its weight, and fits the water levels and the times to
 that. `spin` senses nothing, so it takes an overloaded load too.

@@ -58,7 +58,7 @@ fn describe_washer(washer: Washer, last_event: Int) -> StatusReply {
     rpm: washer.hardware.rpm,
     imbalance_grams: sensors.imbalance_grams,
     level_ml: sensors.level_ml,
-    celsius: sensors.millicelsius / 1_000,
+    celsius: washer.millicelsius() / 1_000,
     suds_ppm: sensors.suds_ppm,
     parts: washer.hardware.parts,
     meters: washer.meters(),

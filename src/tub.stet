@@ -48,6 +48,8 @@ pub fn Tub.fill(edit self, ml: Amount) {
 
 pub fn Tub.heat(edit self, joules: Amount) { @heat_joules += joules }
 
+pub fn Tub.cool(edit self) { @heat_joules = 0 }
+
 // A cycle does this before it fills, so detergent that the last never wetted is thrown away here.
 // Nothing shows it or wets it between cycles, and this covers a washer that was saved with some.
 pub fn Tub.add_detergent(edit self, ml: Amount) {

@@ -13,6 +13,7 @@ import ./program { Program, sensing_level_ml, Stage }
 import ./refusal { Refusal }
 import ./schedule { Seconds }
 import ./speed { tumbling_rpm }
+import ./tub { tap_millicelsius }
 
 // This is all that the drawer holds.
 pub type DetergentMl = Int where 0 <= it <= 500
@@ -117,6 +118,12 @@ fn read_meters(hardware: Hardware) -> Usage {
   Usage { water_ml: hardware.tub.metered_ml, energy_joules: hardware.metered_joules }
 }
 
+// No heat outlasts its cycle. The tub's is only cleared as the next one starts, since that also
+// covers a washer that was saved while hot.
+pub fn Washer.millicelsius(self) -> Int {
+  if @run is none { tap_millicelsius } else { @hardware.tub.millicelsius() }
+}
+
 pub fn Washer.open_door(edit self) { @hardware.open_door() }
 
 pub fn Washer.close_door(edit self) { @hardware.close_door() }
@@ -162,6 +169,7 @@ pub fn Washer.start(edit self, take order: Order) -> Int {
 
   if @run is not none { fail Refusal.busy }
   @hardware.lock_door()
+  @hardware.cool()
   @runs_started += 1
   cycle = Cycle.new(order.program, @hardware.sensors())
   if cycle.schedule.stage is not :pump_out { @hardware.add_detergent(order.detergent_ml) }
