@@ -1,13 +1,17 @@
 #!/bin/bash
-# Fills a small memory limit with receipts, and checks that the history still refuses no command.
-# It syncs the disk some 120,000 times, so it isn't in the gate. After `stet build`, run it from the
-# project's top.
+# Fills 32 MB with receipts, and checks that only a start is refused. It syncs the disk some 300,000
+# times, so it isn't in the gate. After `stet build`, run it from the project's top.
 set -e
 data=$(mktemp -d)
-coproc server { STET_MEMORY=32M exec tmp/main --listen 127.0.0.1:0 --speed 0 --data "$data/data"; }
 trap 'kill "$server_PID"; wait; rm -r "$data"' EXIT
-read -r listening <&"${server[0]}"
-exec 3<> "/dev/tcp/127.0.0.1/${listening##*:}"
+
+# $1 is the washer's folder, and $2 the memory limit.
+start_server() {
+  if [ -n "$server_PID" ]; then kill "$server_PID"; wait; fi
+  coproc server { STET_MEMORY=$2 exec tmp/main --listen 127.0.0.1:0 --speed 0 --data "$data/$1"; }
+  read -r listening <&"${server[0]}"
+  exec 3<> "/dev/tcp/127.0.0.1/${listening##*:}"
+}
 
 succeeds() {
   printf '%s\n' "$1" >&3
@@ -15,18 +19,30 @@ succeeds() {
   [[ $reply == OK* ]]
 }
 
-expect_ok() { succeeds "$1" || { echo "$1 gave $reply"; exit 1; }; }
+expect_ok() {
+  for request; do succeeds "$request" || { echo "$request gave $reply"; exit 1; }; done
+}
 
-expect_ok CLOSE
-for _ in $(seq 100000); do
-  expect_ok 'START ann spin 0'
-  succeeds 'ADVANCE 600' || break
-done
-[[ $reply == 'ERR not_saved' ]] || { echo "the last cycle's end gave $reply"; exit 1; }
+# Ends each cycle with these requests, until a start is refused.
+fill_memory() {
+  expect_ok CLOSE
+  for _ in $(seq 100000); do
+    succeeds 'START ann spin 0' || break
+    expect_ok "$@"
+  done
+  [[ $reply == 'ERR not_saved' ]] || { echo "the last start gave $reply"; exit 1; }
+  expect_ok OPEN CLOSE
+}
 
-for _ in $(seq 1000); do
-  expect_ok 'POWER off'
-  expect_ok 'POWER on'
-done
-for request in 'ADVANCE 200' 'PART pump weak' CANCEL; do expect_ok "$request"; done
+start_server advanced 32M
+fill_memory 'ADVANCE 600'
+start_server released 32M
+fill_memory 'POWER off' RELEASE 'POWER on'
+
+# The history refuses no command either.
+start_server released 64M
+expect_ok 'START ann spin 0'
+start_server released 32M
+for _ in $(seq 1000); do expect_ok 'POWER off' 'POWER on'; done
+expect_ok 'ADVANCE 200' 'PART pump weak' CANCEL 'ADVANCE 600' OPEN
 echo passed
