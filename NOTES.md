@@ -4,6 +4,9 @@
 - Should `spin` throw its detergent away if it starts with water standing? The detergent of a cycle
   that pumps out waits for sensing, which `spin` never does. But `spin` doesn't pump out either, so its
   detergent goes in at `START`, whether or not any water is standing.
+- Should connections be limited, to keep rule 15 in a crowd? They share the memory that's kept for a
+  cycle's end, so hundreds at once on a small, full washer can hold that up until they leave. Ruling that
+  out would take far fewer connections or far fewer receipts. README.md has the numbers.
 
 ## Rules that must always hold
 1. The door is never unlocked while the drum is turning or the water is above the sill, even during
@@ -29,6 +32,7 @@
 13. The history never stops a cycle or refuses a command, and a wait for it holds up no other caller,
     nor the clock, nor a shutdown.
 14. No earlier cycle warms a wash.
+15. Short memory may refuse a start, but never a cycle's end.
 
 Rules 10 and 11 count events that have been dropped, and leave out a cycle that was already running
 when the washer first got a history.
@@ -79,6 +83,7 @@ when the washer first got a history.
   no `pump_out`, and the water and the heat that it had too.
 - An empty drum may be run, garments may share a name, and any program takes detergent.
 - An idle washer uses nothing, and water doesn't evaporate.
+- A `START` only gets `not_saved` for short memory if there's no other reason to refuse it.
 - While the disk can't be written, or the server is held up for over a second, the simulated clock
   stands still, and doesn't make that time up.
 - The events are the same whether time passes by one `ADVANCE`, by many, or by the running clock.

@@ -14,9 +14,11 @@ also keeps a history, which an app can catch up on and wait for.
 0 only `ADVANCE` moves the clock. The washer is saved in the folder `data`, or the one that `--data`
 names. There's no sign-in, so only listen where you trust every caller.
 
-Receipts are kept in memory too, and a million take about 440 MB. Once three quarters of the memory is
-used, a cycle's end gets `not_saved`, even by `RELEASE`, and its door stays locked until there's more.
-The history takes about 2 MB, which may come out of the last quarter.
+Receipts are kept in memory too, and a million take about 440 MB. The history takes about 2 MB. Once the
+data is within 2 MB of 70% of the memory (`STET_MEMORY`, or the machine's), `START` gets `not_saved`, so
+that any cycle that has started has room to end. That room runs out at about 77%, so don't lower the
+limit during a cycle. Connections use it too: with 32 MB that's full of receipts, 300 waiting callers
+fit, but with 400 a cycle's end gets `not_saved` until some of them leave.
 
 In another bash shell, wash a lopsided load with too much soap:
 

@@ -39,10 +39,10 @@ fill_memory 'ADVANCE 600'
 start_server released 32M
 fill_memory 'POWER off' RELEASE 'POWER on'
 
-# The history refuses no command either.
+# Under this limit those receipts take 76% of the memory, so the rest has to use the store's reserve.
 start_server released 64M
 expect_ok 'START ann spin 0'
-start_server released 32M
+start_server released 27392K
 for _ in $(seq 1000); do expect_ok 'POWER off' 'POWER on'; done
 expect_ok 'ADVANCE 200' 'PART pump weak' CANCEL 'ADVANCE 600' OPEN
 echo passed

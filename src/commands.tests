@@ -18,7 +18,7 @@ fn send(edit state: State, line: Str) -> Text {
 fn respond(edit state: State, line: Str) -> Text {
   match protocol.parse(line) {
     :query(query) => queries.run(state, query)
-    :command(command) => run(edit state, command)
+    :command(command) => run(edit state, command, is_memory_short: false)
   }
 }
 

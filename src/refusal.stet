@@ -13,3 +13,4 @@ pub type Refusal =
   | no_such_event
   | events_gone   // Some that were asked for have been dropped.
   | records_full  // There's no room to record another cycle, or another roommate.
+  | not_saved     // Memory is too short for another receipt.

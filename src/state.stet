@@ -124,12 +124,10 @@ pub fn time_can_pass(edit state: State, seconds: Seconds) {
 }
 
 pub State is saved_state.Stored {
-  // The store refuses new rows when memory is short. The history has a limit of its own, so its
-  // rows mustn't be why a change is refused.
+  // The store refuses to grow when memory is short, apart from a small reserve. That's for ending
+  // a cycle, and for the history, which has a limit of its own. So only a start goes without.
   fn add_to_change(before: State, edit after: State, edit tx: saved_state.Tx) {
-    adds_records =
-      after.receipts.size() > before.receipts.size() or after.tabs.size() > before.tabs.size()
-    if after.history.last_id > before.history.last_id and not adds_records { tx.allow_when_full() }
+    if after.washer.runs_started == before.washer.runs_started { tx.allow_when_full() }
   }
 
   // This runs after every change, and nothing is saved if a rule is broken.

@@ -2,6 +2,7 @@
 // only what's on disk.
 import error
 import net
+import server/config
 import server/listener
 import server/rules
 import ./commands
@@ -11,6 +12,10 @@ import ./refusal { Refusal }
 import ./state { database }
 
 const max_line_size = 256
+
+// The store's reserve is small, and a start that drops as many events as it adds never meets its
+// limit. So starts are refused well before that, with room for a whole history to spare.
+const spare_bytes = 2 << 20
 
 // A shutdown doesn't interrupt a wait, so a wait looks for one this often.
 const shutdown_check_interval = 200ms
@@ -48,8 +53,13 @@ fn respond(edit connection: listener.Connection, line: [u8]) -> Text {
       if query is :events(after, wait) { wait_for_event(edit connection, after, wait) }
       queries.run(database.state(), query)
     }
-    :command(command) =>
-      database.change(rules.no_caller(), (state, _) => commands.run(edit state, command))
+    :command(command) => {
+      is_memory_short = not config.has_memory_for_growth(spare_bytes)
+      database.change(
+        rules.no_caller(),
+        (state, _) => commands.run(edit state, command, is_memory_short),
+      )
+    }
   }
 }
 
