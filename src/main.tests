@@ -2,7 +2,8 @@
 import json
 import tasks
 import server/scenarios {
-  checkpoint, DiskFault, kill, power_loss, send_sigterm, set_disk_fault, start, wait, write_bytes,
+  checkpoint, close, DiskFault, kill, power_loss, send_sigterm, set_disk_fault, start, wait,
+  write_bytes,
 }
 
 with scenarios
@@ -417,6 +418,69 @@ test "a wait doesn't hold back earlier replies, and later requests keep their tu
     wait(50s)
     expect send("bo", "CLOSE") == "OK"
     expect listen("ann", "PT 1\n", 1s) == "{door_closed}\nOK\nERR no_such_receipt"
+  })
+}
+
+const no_events = `OK {"events":[],"last_event":0}`
+
+test "a request that follows a wait ends it, and both are answered at once" {
+  with_server(() => {
+    is_together = each(false, true)
+    if not is_together { expect listen("ann", "EVENTS 0 60\n", 1s) == "" }
+    first = if is_together { "EVENTS 0 60\n" } else { "" }
+    expect listen("ann", "{first}LOAD towel 600 300\n", 10ms) == "{no_events}\nOK"
+  })
+}
+
+test "a caller who gives up on a command behind a wait doesn't load their towel twice" {
+  with_server(() => {
+    _ = listen("ann", "EVENTS 0 60\nLOAD towel 600 300\n", 2s)
+    close("ann")
+    if not look_after_doubt("ann-again", "DRUM").contains("towel") {
+      _ = send("ann-again", "LOAD towel 600 300")
+    }
+
+    wait(70s)
+    expect send("bo", "DRUM").count("towel") == 1
+  })
+}
+
+// Sends the text and closes the sending side. Returns all that comes back, and the seconds it took.
+fn send_and_half_close(text: Str) -> (Text, Int) {
+  :ok(socket) = Net.connect("127.0.0.1", 8090) else panic("the server is listening")
+  began = Clock.monotonic()
+  expect Net.write(socket, text) is :sent
+  Net.shutdown(socket)
+  var received = List<u8>()
+  while Net.read(socket, edit received, 4_096) is :ok(_) {}
+  (received.utf8_lossy().trim_end(), (Clock.monotonic() - began).seconds())
+}
+
+test "closing only the sending side doesn't end a wait, whatever others ask meanwhile" {
+  with_server(() => {
+    expect send("bo", "LOAD towel 600 300") == "OK"
+    (heard, _) = tasks.all(
+      () => send_and_half_close("EVENTS 1 2\n"),
+      () => {
+        wait(1s)
+        send("bo", "STATUS")
+      },
+    )
+    expect heard == (`OK {"events":[],"last_event":1}`, 2)
+  })
+}
+
+test "a caller who has closed their sending side is still woken by an event" {
+  with_server(() => {
+    expect send("bo", "ADVANCE 10") == "OK 10"
+    (heard, _) = tasks.all(
+      () => send_and_half_close("EVENTS 0 60\n"),
+      () => {
+        wait(45s)
+        send("bo", "CLOSE")
+      },
+    )
+    expect heard == (door_closed, 45)
   })
 }
 
