@@ -445,6 +445,52 @@ test "a caller who gives up on a command behind a wait doesn't load their towel 
   })
 }
 
+// None of these makes an event, so only what follows a wait can end it.
+table Asked | line: Str {
+  waiting   | "EVENTS 0 60\n"
+  command   | "ADVANCE 1\n"
+  query     | "RECEIPT 1\r\n"
+}
+
+type Requests = List<Asked> where it.size <= 6
+type PieceSize = Int where 1 <= it <= 40
+type PieceSizes = List<PieceSize> where 1 <= it.size <= 4
+
+// The replies that are due once so many bytes of these requests have been sent.
+fn replies_due(requests: [Asked], sent: Int) -> Text {
+  var replies = "", end = 0, now = 0
+  for request in requests {
+    end += request.line.size
+    if end > sent or end == sent and request is :waiting { break }
+    if request is :command { now += 1 }
+    replies += match request {
+      :waiting => "{no_events}\n"
+      :command => "OK {now}\n"
+      :query => "ERR no_such_receipt\n"
+    }
+  }
+
+  replies
+}
+
+test "however requests are split up, each is answered at once, unless it's a wait that came last" (
+  requests: Requests,
+  sizes: PieceSizes,
+) {
+  set_time_limit(120s)
+  with_server(() => {
+    text = requests.map(request => request.line).join("")
+    var sent = 0, pieces = 0, heard = List<u8>()
+    while sent < text.size {
+      piece = text[sent..].first_bytes(sizes[pieces % sizes.size])
+      heard.append(write_bytes("ann", piece, 10ms).bytes())
+      sent += piece.size
+      pieces += 1
+      expect heard.utf8_lossy() == replies_due(requests, sent)
+    }
+  })
+}
+
 // Sends the text and closes the sending side. Returns all that comes back, and the seconds it took.
 fn send_and_half_close(text: Str) -> (Text, Int) {
   :ok(socket) = Net.connect("127.0.0.1", 8090) else panic("the server is listening")
