@@ -33,6 +33,7 @@
     nor the clock, nor a shutdown.
 14. No earlier cycle warms a wash.
 15. Short memory may refuse a start, but never a cycle's end.
+16. No request is held back by a wait.
 
 Rules 10 and 11 count events that have been dropped, and leave out a cycle that was already running
 when the washer first got a history.

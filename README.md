@@ -50,7 +50,7 @@ or JSON, or `ERR word`. Times are simulated seconds since the washer was new.
 | `DRUM` | Each garment, with its wet weight and the angle that it clings at, or null if it's loose. |
 | `RECEIPT id` | A cycle that has ended. Its `state` is `finished`, `canceled` or `faulted`. |
 | `TOTALS` | The `meters`, which equal what the `running` cycle has used plus the totals of the `roommates`. |
-| `EVENTS after`, `EVENTS after wait` | The next `events` after that id, oldest first and 100 at most, and `last_event`. If there are none yet, it waits for one, for up to `wait` real seconds (0 to 60). |
+| `EVENTS after`, `EVENTS after wait` | The next `events` after that id, oldest first and 100 at most, and `last_event`. If there are none yet, it waits for one, for up to `wait` real seconds (0 to 60), or until you send anything more. |
 | `ADVANCE seconds` | Lets up to 86,400 seconds pass at once. Replies with the new time. |
 | `POWER on\|off` | Restores or cuts the washer's power. |
 | `PART inlet\|pump\|heater ok\|weak\|dead` | Damages or mends a part. A weak one works at half its rate. |
@@ -64,6 +64,10 @@ These errors change nothing: `bad_arguments`, `drum_full`, `door_open`, `door_cl
 
 After `maybe_saved` or no reply, a command may still take effect, and queries don't wait for it. So
 send `ADVANCE 0` until it gets `OK`, and then look at `STATUS` or `DRUM` before you try again.
+That only covers a command that the server has already read. Requests have no ids, so one that's still
+in the network, or behind an earlier request on its connection, can run after you've looked, even if you
+closed that connection. An earlier request can be held up by a slow disk, or by replies that you haven't
+read. So send one command at a time, and on a network that can delay one, a retry may still do it twice.
 
 ## Getting the laundry out in a power cut
 `RELEASE` is the cord that unlocks the door. It takes no time or energy, and leaves any water in the
@@ -79,7 +83,7 @@ If the door isn't locked, `RELEASE` gets `OK` and changes nothing. A locked one 
 
 ## Following the washer
 Events have ids that count from 1, with no gaps, and `last_event` is the newest, or 0. An app follows
-them like this, on a connection of its own, since a wait holds back that connection's later requests:
+them like this:
 
 1. Send `STATUS`, and keep its `last_event` as `after`.
 2. Send `EVENTS after 60`. Handle each event, and set `after` to its `id`. Don't use this reply's
@@ -93,6 +97,10 @@ For the example above, one turn of that is:
     "energy_joules":1517022},"door":"open"}],"last_event":31}
 
 which is sent when someone opens the door.
+
+A wait ends as soon as its caller sends anything more on that connection, even part of a line. It replies
+with whatever events there are, perhaps none, and the later requests then run in order. Closing only the
+sending side doesn't end it.
 
 Only the newest 10,000 events are kept. `ERR events_gone` means that the app has missed some for good,
 so it goes back to step 1. Receipts are never dropped, so it can also read `RECEIPT` for each id after

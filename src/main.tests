@@ -412,16 +412,19 @@ test "a wait ends with an empty list when its time is up, however often the cloc
   })
 }
 
-test "a wait doesn't hold back earlier replies, and later requests keep their turn" {
+const no_events = `OK {"events":[],"last_event":0}`
+
+test "a wait doesn't hold back earlier replies, and part of a line ends it, however late" {
   with_server(() => {
-    expect listen("ann", "ADVANCE 10\nEVENTS 0 60\nOPEN\nRECEI", 1s) == "OK 10"
+    expect listen("ann", "ADVANCE 10\nEVENTS 0 60\n", 1s) == "OK 10"
     wait(50s)
+    expect listen("ann", "RECEI", 10ms) == no_events
+    wait(20s)
     expect send("bo", "CLOSE") == "OK"
-    expect listen("ann", "PT 1\n", 1s) == "{door_closed}\nOK\nERR no_such_receipt"
+    expect listen("ann", "PT 1\nEVENTS 0 60\nOPEN\n", 1s)
+      == "ERR no_such_receipt\n{door_closed}\nOK"
   })
 }
-
-const no_events = `OK {"events":[],"last_event":0}`
 
 test "a request that follows a wait ends it, and both are answered at once" {
   with_server(() => {
@@ -483,7 +486,7 @@ test "however requests are split up, each is answered at once, unless it's a wai
     var sent = 0, pieces = 0, heard = List<u8>()
     while sent < text.size {
       piece = text[sent..].first_bytes(sizes[pieces % sizes.size])
-      heard.append(write_bytes("ann", piece, 10ms).bytes())
+      heard.append(write_bytes("ann", piece, 100ms).bytes())  // Time to save a few commands.
       sent += piece.size
       pieces += 1
       expect heard.utf8_lossy() == replies_due(requests, sent)
@@ -544,11 +547,12 @@ test "the running clock ends a wait, and tells what ADVANCE would" {
 
 test "a shutdown ends a wait with an empty list, and isn't held up by it" {
   with_server(() => {
-    expect listen("ann", "EVENTS 0 60\nEVENTS 0 60\n", 1s) == ""
+    expect listen("ann", "EVENTS 0 60\nEVENTS 0 60\n", 1s) == no_events
+    expect listen("bo", "EVENTS 0 60\n", 1s) == ""
     since = checkpoint()
     send_sigterm()
     expect since.exit_codes() == [0] and checkpoint().at - since.at < 1_000
-    expect listen("ann", "", 1s).lines() == List.filled(2, `OK {"events":[],"last_event":0}`)
+    for name in ["ann", "bo"] { expect listen(name, "", 1s) == no_events }
   })
 }
 

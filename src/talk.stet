@@ -63,11 +63,12 @@ fn respond(edit connection: listener.Connection, line: [u8]) -> Text {
   }
 }
 
-// Waits for as long as `after` is the newest event that's saved, unless the time is up or the
-// server is shutting down. A peer that closes its side may still be reading, so that doesn't end
-// the wait.
+// Waits for as long as `after` is the newest event that's saved, unless the peer sends more, the
+// time is up or the server is shutting down. A peer that closes its side may still be reading, so
+// that doesn't end the wait.
 fn wait_for_event(edit connection: listener.Connection, after: Int, wait: Duration) {
   deadline = Clock.monotonic() + wait
+  var may_send_more = true
   while database.state().history.last_id == after and not listener.is_draining() {
     left = deadline - Clock.monotonic()
     if left <= 0s { return }
@@ -76,7 +77,17 @@ fn wait_for_event(edit connection: listener.Connection, after: Int, wait: Durati
       fail listener.EndReason.aborted
     }
 
-    _ = connection.wait_for(news.key, min(left, shutdown_check_interval), () => news.is_due())
+    timeout = min(left, shutdown_check_interval)
+    if may_send_more {
+      cause = connection.wait_for_input_or(news.key, timeout, () => news.is_due()) catch :closed {
+        may_send_more = false
+        continue
+      }
+
+      if cause is :input { return }
+    } else {
+      _ = connection.wait_for(news.key, timeout, () => news.is_due())
+    }
   }
 }
 

@@ -56,6 +56,13 @@ expect_reply "EVENTS $last 1" "OK {\"events\":??,\"last_event\":$last}"
 expect_reply "EVENTS $last 60" 'OK {"events":?{*"kind":"part",*"condition":"weak"}],*'
 wait $!
 
+# The caller's own next request ends a wait too.
+printf 'EVENTS %s 60\n' $((last + 1)) >&3
+sleep 0.3
+expect_reply 'ADVANCE 0' 'OK {"events":??,*'
+read -r -t 20 reply <&3
+[[ $reply == 'OK 91400' ]] || { echo "the request behind a wait gave $reply"; exit 1; }
+
 code=0
 timeout 20 "$PROGRAM" --listen 127.0.0.1:0 || code=$?
 [ $code = 3 ] || { echo "a second server on the same data exited with $code"; exit 1; }
