@@ -164,7 +164,7 @@ fn Hardware.check_door_is_open(self) {
 
 // ## Running
 
-pub fn Hardware.add_detergent(edit self, ml: Amount) { @tub.add_detergent(ml) }
+pub inline fn Hardware.add_detergent(edit self, ml: Amount) { @tub.add_detergent(ml) }
 
 pub fn Hardware.cool(edit self) { @tub.cool() }
 

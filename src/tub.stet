@@ -52,7 +52,7 @@ pub fn Tub.cool(edit self) { @heat_joules = 0 }
 
 // A cycle does this before it fills, so detergent that the last never wetted is thrown away here.
 // Nothing shows it or wets it between cycles, and this covers a washer that was saved with some.
-pub fn Tub.add_detergent(edit self, ml: Amount) {
+pub inline fn Tub.add_detergent(edit self, ml: Amount) {
   if @water_ml() == 0 { @soap_microliters = 0 }
   @soap_microliters += ml * 1_000
 }
