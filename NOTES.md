@@ -36,7 +36,7 @@
 16. No request is held back by a wait.
 
 Rules 10 and 11 count events that have been dropped, and leave out a cycle that was already running
-when the washer first got a history.
+when the washer first got a history. Rules 9 and 14 leave out one that an earlier build started.
 
 ## Other rules
 - There's no sign-in. Any caller may run a cycle under any roommate's name, or break the machine.
@@ -93,5 +93,4 @@ when the washer first got a history.
   seconds make a `delay`, unless there's spinning to do over.
 - A washer that was saved before there was a history tells only what happens from then on. If that
   was in a power cut, the cut's `delay` has just the seconds since, but the true `finish_at`.
-- A shutdown ends a wait early, with an empty list. A caller who has closed only their sending side
-  still gets their reply.
+- A shutdown ends a wait early, with an empty list.

@@ -164,7 +164,7 @@ center. That limits the speed:
 If the program's speed isn't allowed, it retumbles. After three retumbles it settles for any spin
 that's safe, and after six it gives up.
 
-The quote allows for any water that's standing in the tub. `finish_at` is always `quoted_finish_at`
+The quote includes the time to drain any standing water. `finish_at` is always `quoted_finish_at`
 plus the `delays`:
 
 | Delay | Why |
@@ -206,7 +206,7 @@ power, and for as long as a cycle runs. Every cycle that isn't released and does
 water is above the sill.
 
 **A release** unlocks a locked door just when the power is off, the drum is still and the water is no
-higher than the sill. Otherwise it changes nothing. It takes no time, and leaves the tub and the meters
+higher than the sill. Otherwise it changes nothing. It takes no time, and leaves the water and the meters
 as they were. The cycle ends there, as `canceled` unless it had a fault, which it keeps. Whoever started
 it is charged what it had used. The time that it had left comes off under `stopped_early`, and no other
 delay moves.
@@ -224,12 +224,15 @@ or the water meter at a billion liters. That a million cycles stay under those l
 src/counters.stet, is only worked out by hand.
 
 **The sensed load** is half the weight of the water that the garments can hold, however wet they
-were at the start, and the cycle is fitted to that. Every program but `spin` begins by sensing.
-Laundry that can hold over 30 liters is never washed, but skips from sensing to the last stage. No
-other laundry is called `overloaded`.
+were at the start, and the cycle is fitted to that. Every program but `spin` begins by sensing, after
+`pump_out` if any water is standing. Laundry that can hold over 30 liters is never washed, but skips from
+sensing to the last stage. No other laundry is called `overloaded`.
 
-**A cycle starts with only its own detergent** if the tub and the laundry are dry. Otherwise it also
-has what was left in their water.
+**A wash starts clean.** Sensing only ever begins with no water standing. If the laundry is dry then, the
+tub has just that cycle's detergent. `pump_out` begins with none of it in the tub, and the drum is still
+throughout. A cycle with no `pump_out` starts with its own detergent, plus any that's in leftover water.
+
+**Every cycle starts cold,** with no heat in the tub, and between cycles `celsius` in `STATUS` is 15.
 
 **Each delay and fault has its cause,** going by what the sensors showed in that second. A job, here, is
 filling, heating or draining, and it's late if its time is up and it isn't done.
@@ -278,11 +281,13 @@ receipt, and each roommate's totals move with their receipts.
 **Also only tested:**
 - Confirmed commands and events survive a crash, and no event is told before it's saved.
 - Sound parts are never blamed, whatever came before.
-- Draining and unloading leave nothing for the next cycle to rinse out.
+- Once the laundry is unloaded, the next cycle rinses and uses water as on a new washer.
+- Detergent that was held back for `pump_out` goes into wet laundry too, and only if sensing begins.
+- With a sound heater, `heat` lasts as long as on a new washer.
 - A spin that has been slowed stays slow.
 - Queries, and commands other than `ADVANCE`, don't panic.
-- The history refuses no command when memory is short (slow/memory.sh).
-- Reading requests, waiting for events, and the pace of the running clock.
+- Short memory refuses a start, and no other command, nor a cycle's end (test/memory.sh, slow/memory.sh).
+- Reading requests, waiting for events, ending a wait for the next request, and the pace of the running clock.
 
 ## The code
 From the inside out, in src/:
