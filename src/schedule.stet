@@ -50,6 +50,7 @@ pub spec fn Schedule.is_rest_in_order(self) -> Bool {
 
 pub fn Schedule.new(program: Program, standing_ml: StandingMl = 0) -> Schedule {
   claim result.is_in_order()
+  claim result.stage.max_seconds + result.upcoming.sum(stage => stage.max_seconds) <= 5 * 3_600
 
   recipe = Recipe { program, leftover: Leftover { standing_ml, is_drained_first: true } }
   var upcoming = program.stages()
