@@ -60,7 +60,8 @@ A name is 1 to 32 of `a-z`, `0-9`, `-` and `_`.
 These errors change nothing: `bad_arguments`, `drum_full`, `door_open`, `door_closed`, `door_locked`,
 `no_power`, `busy`, `not_running`, `no_such_receipt`, `no_such_event`, `events_gone`, `records_full`
 (at a million cycles or 1,000 roommates) and `not_saved`. The server closes the connection after
-`unknown_command`, `line_too_long` and `too_many_connections`, and after ten minutes of silence.
+`unknown_command`, `line_too_long` and `too_many_connections`, and after ten minutes of silence. A line
+that's begun and not finished closes its connection after 30 seconds, with no reply.
 
 After `maybe_saved` or no reply, a command may still take effect, and queries don't wait for it. So
 send `ADVANCE 0` until it gets `OK`, and then look at `STATUS` or `DRUM` before you try again.
