@@ -3,7 +3,7 @@
 A simulated washer, served over TCP, for an app that shares one to test against. It infers its load
 from the water that the laundry soaks up, retumbles lopsided loads, and adds rinses for suds. It
 reports when it will finish and why that moved, and the water and energy that each roommate used. It
-also keeps a history, which an app can catch up on and wait for.
+leaves prices to the app. It also keeps a history, which an app can catch up on and wait for.
 
 ## Running it
 
@@ -12,13 +12,8 @@ also keeps a history, which an app can catch up on and wait for.
 
 `--speed` is the number of simulated seconds in a real one, from 0 to 3600. It's 1 by default, and at
 0 only `ADVANCE` moves the clock. The washer is saved in the folder `data`, or the one that `--data`
-names. There's no sign-in, so only listen where you trust every caller.
-
-Receipts are kept in memory too, and a million take about 440 MB. The history takes about 2 MB. Once the
-data is within 2 MB of 70% of the memory (`STET_MEMORY`, or the machine's), `START` gets `not_saved`, so
-that any cycle that has started has room to end. That room runs out at about 77%, so don't lower the
-limit during a cycle. Connections use it too: with 32 MB that's full of receipts, 300 waiting callers
-fit, but with 400 a cycle's end gets `not_saved` until some of them leave.
+names. There's no sign-in, so any caller can run a cycle under any roommate's name, or break the
+machine. Only listen where you trust every caller.
 
 In another bash shell, wash a lopsided load with too much soap:
 
@@ -55,7 +50,8 @@ or JSON, or `ERR word`. Times are simulated seconds since the washer was new.
 | `POWER on\|off` | Restores or cuts the washer's power. |
 | `PART inlet\|pump\|heater ok\|weak\|dead` | Damages or mends a part. A weak one works at half its rate. |
 
-A name is 1 to 32 of `a-z`, `0-9`, `-` and `_`.
+A name is 1 to 32 of `a-z`, `0-9`, `-` and `_`. A roommate's name is never removed, so each counts toward
+the limit of 1,000 for good.
 
 These errors change nothing: `bad_arguments`, `drum_full`, `door_open`, `door_closed`, `door_locked`,
 `no_power`, `busy`, `not_running`, `no_such_receipt`, `no_such_event`, `events_gone`, `records_full`
@@ -80,7 +76,7 @@ If the door isn't locked, `RELEASE` gets `OK` and changes nothing. A locked one 
 |-|-|
 | the power is on | Use `CANCEL`. |
 | the drum is turning | Try again once `rpm` is 0. From full speed it coasts for 140 seconds. |
-| `level_ml` is over 4,000, which is the sill | Wait for the power, since nothing drains without it. |
+| `level_ml` is over 4,000, which is the sill | Wait for the power, since nothing drains without it. That goes for water that a coasting drum wrung out, too. |
 
 ## Following the washer
 Events have ids that count from 1, with no gaps, and `last_event` is the newest, or 0. An app follows
@@ -148,6 +144,8 @@ laundry can't soak up what another cycle left. The drum is still, and it's plann
 300 ml, rounded up. The starter pays for its energy, and like any drain it can be `slow_drain` or
 `drain_failed`. The cycle's detergent then goes in as sensing begins, or is thrown away if it never does.
 
+A power cut in the balance or the spin starts that over from a new balance. Any other stage waits.
+
 Water doesn't cool within a cycle, but no heat outlasts one. Once a cycle is over, however it ended,
 `celsius` is 15, and the next starts from there.
 
@@ -188,6 +186,13 @@ plus the `delays`:
 
 After `drain_failed`, the door stays locked if the water is above the sill, which is at 4 liters.
 Mend the pump, and run `spin` or any other program.
+
+## Memory
+Receipts are kept in memory too, and a million take about 440 MB. The history takes about 2 MB. Once the
+data is within 2 MB of 70% of the memory (`STET_MEMORY`, or the machine's), `START` gets `not_saved`, so
+that any cycle that has started has room to end. That room runs out at about 77%, so don't lower the
+limit during a cycle. Connections use it too: with 32 MB that's full of receipts, 300 waiting callers
+fit, but with 400 a cycle's end gets `not_saved` until some of them leave.
 
 ## What's proved
 These hold for the simulated machine, whatever is done to it. They share three gaps, which are only
