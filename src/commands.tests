@@ -65,6 +65,15 @@ test "a malformed request is refused" {
   }
 }
 
+test "a name is up to 32 letters, digits, hyphens and underscores" {
+  longest = "x".repeat(32)
+  var state = state_after(["LOAD a_b-9 1 400", "LOAD {longest} 1 0"])
+  expect send(edit state, each("LOAD {longest}x 1 0", "LOAD a.b 1 0")) == "ERR bad_arguments"
+  send_all(edit state, ["CLOSE"])
+  expect send(edit state, "START {longest}x spin 0") == "ERR bad_arguments"
+  expect send(edit state, "START {longest} spin 0") == "OK 1"
+}
+
 test "the drum holds 12 kg, and 100 garments" {
   var state = state_after(["LOAD rug 11999 0", "LOAD button 1 0"])
   expect send(edit state, "LOAD button 1 0") == "ERR drum_full"
@@ -130,6 +139,26 @@ test "laundry is heavier when it comes out, and a fault is named in the receipt"
   expect send(edit state, "DRUM")
     == `OK {"garments":[{"name":"duvet","grams":9000,"absorbency":400,"wet_grams":39200,`
       + `"clings_at_degrees":null}]}`
+}
+
+test "a garment that's added to wet ones takes its share of their water" {
+  var state = state_after(["LOAD towel 500 200", "CLOSE", "START ann rinse 0", "ADVANCE 200"])
+  send_all(edit state, ["CANCEL", "ADVANCE 200"])
+  expect ask(state, "DRUM").at("garments").item(0).at("wet_grams").int() == 1_500
+
+  send_all(edit state, ["OPEN", "LOAD shirt 1000 300"])
+  drum = ask(state, "DRUM")
+  expect [0, 1].map(i => drum.at("garments").item(i).at("wet_grams").int()) == [750, 1_750]
+}
+
+test "a receipt has the speed that was chosen, even if the drum never reached it" {
+  var state = state_after(["CLOSE", "START ann spin 0", "ADVANCE 84"])
+  expect see(state).rpm == 100
+
+  send_all(edit state, ["CANCEL", "ADVANCE 100"])
+  receipt = see_receipt(state, 1)
+  expect receipt.state == "canceled" and receipt.finish_at == 184 and receipt.spin_rpm == 1_400
+  expect receipt.delays == Map.of_pairs([("stopped_early", -300)])
 }
 
 test "a blocked pump keeps the door locked, until it's mended and the water is pumped out" {
@@ -350,6 +379,23 @@ test "a weak pump gets more time for the standing water" {
   expect told(state, 37)[..2] == ["38 at 77 delay 2 slow_drain 7 2384", "39 at 84 stage 2 sense"]
 }
 
+test "a weak pump that's mended gives back the time that it didn't need" {
+  var state = after_bo()
+  send_all(edit state, ["PART pump weak", "START cy quick 0", "ADVANCE 8"])
+  send_all(edit state, ["PART pump ok", "ADVANCE 9000"])
+  expect told(state, 37)[..4] == [
+    "38 at 77 delay 2 slow_drain 7 2384",
+    "39 at 78 part pump ok",
+    "40 at 81 delay 2 slow_drain -3 2381",
+    "41 at 81 stage 2 sense",
+  ]
+
+  receipt = see_receipt(state, 2)
+  expect receipt.state == "finished" and receipt.finish_at == 2_616
+  expect receipt.delays == Map.of_pairs([("slow_drain", 4), ("load_size", 235)])
+  expect receipt.used == Usage { water_ml: 57_000, energy_joules: 1_558_267 }
+}
+
 test "the detergent of a cycle that never got to sensing is thrown away" {
   var state = after_bo()
   send_all(edit state, ["START cy quick 500", "POWER off", "RELEASE"])
@@ -446,6 +492,14 @@ test "a delicate wash isn't warmed by a hot one that was canceled" {
 
   send_all(edit state, ["ADVANCE 9000"])
   expect see_receipt(state, 2).used.energy_joules / 10_000 == 258
+}
+
+test "water stays hot through a long power cut, and is cold once its cycle is released" {
+  var state = loaded_with(5, "towel 200 300")
+  send_all(edit state, ["START ann hot 0", "ADVANCE 3662", "POWER off", "ADVANCE 86400"])
+  expect see(state).celsius == 60 and see(state).level_ml == 2_300
+  expect send(edit state, "RELEASE") == "OK"
+  expect see(state).celsius == 15 and see(state).level_ml == 2_300
 }
 
 // ## The history
@@ -562,6 +616,15 @@ test "a cancel is only told if it takes effect" {
   (seconds, count) = each((383, 1), (384, 0))
   state = state_after(["CLOSE", "START ann spin 0", "ADVANCE {seconds}", "CANCEL", "CANCEL"])
   expect told(state, 0).count(line => line.ends_with("canceled 1")) == count
+}
+
+test "a spin that slows as the load dries makes no event and no delay" {
+  var state = state_after(["LOAD towel 500 400", "LOAD boots 2500 0", "CLOSE"])
+  send_all(edit state, ["START ann cotton 0", "ADVANCE 9000"])
+  receipt = see_receipt(state, 1)
+  expect receipt.state == "finished" and receipt.finish_at == 3_811 and receipt.spin_rpm == 800
+  expect receipt.delays == Map.of_pairs([("load_size", -639), ("retumble", 75)])
+  expect told(state, 21)[..2] == ["22 at 3231 stage 1 spin", "23 at 3711 stage 1 stop"]
 }
 
 test "README.md's example is told in 32 events" {
@@ -802,6 +865,20 @@ test "a release works with water at the sill, but above it the cycle waits for t
   expect see_receipt(state, 1).state == "finished"
 }
 
+test "a release is refused once a coasting drum has wrung water out to above the sill" {
+  var state = loaded_with(40, "towel 200 300")
+  send_all(edit state, ["START ann rinse 0", "ADVANCE 620", "POWER off"])
+  expect see(state).level_ml == 0
+  send_all(edit state, ["ADVANCE 600"])
+  expect see(state).rpm == 0 and see(state).level_ml == 4_560
+  expect_release_refused(edit state)
+
+  send_all(edit state, ["POWER on", "ADVANCE 9000"])
+  receipt = see_receipt(state, 1)
+  expect receipt.state == "finished" and receipt.finish_at == 1_650
+  expect receipt.delays == Map.of_pairs([("load_size", 67), ("power_cut", 659)])
+}
+
 test "a release doesn't let out the water that a dead pump left" {
   var state = state_after(["PART pump dead", "CLOSE", "START ann quick 0", "ADVANCE 86400"])
   send_all(edit state, [each("POWER on", "POWER off")])
@@ -830,6 +907,7 @@ data SeenCycle {
   fault: Text?,
   finish_at: Int,
   delays: Map<Text, Int>,
+  spin_rpm: Int?,
   used: Usage,
 }
 
@@ -837,6 +915,9 @@ data Seen {
   now: Int,
   has_power: Bool,
   door: Text,
+  rpm: Int,
+  level_ml: Int,
+  celsius: Int,
   parts: Map<Text, Text>,
   meters: Usage,
   cycle: SeenCycle?,

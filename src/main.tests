@@ -110,6 +110,22 @@ test "a line that's too long closes the connection" {
   })
 }
 
+test "a line may have 256 bytes, not counting its LF or CRLF" {
+  with_server(() => {
+    ending = each("\n", "\r\n")
+    expect listen("ann", "{"CLOSE".pad_end(256)}{ending}", 1s) == "OK"
+    expect listen("ann", "{"CLOSE".pad_end(257)}{ending}", 1s) == "ERR line_too_long"
+  })
+}
+
+test "a line that isn't finished within 30 seconds closes the connection, with no reply" {
+  with_server(() => {
+    expect not write_bytes("ann", "CLO", 29s).is_closed()
+    reply = write_bytes("ann", "", 2s)
+    expect reply.is_closed() and reply.bytes().is_empty()
+  })
+}
+
 test "when three roommates start at once, just one gets the machine" {
   with_server(() => {
     simulate(only: [], () => {
