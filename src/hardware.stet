@@ -166,6 +166,8 @@ fn Hardware.check_door_is_open(self) {
 
 pub inline fn Hardware.add_detergent(edit self, ml: Amount) { @tub.add_detergent(ml) }
 
+pub fn Hardware.discard_dry_detergent(edit self) { @tub.discard_dry_detergent() }
+
 pub fn Hardware.cool(edit self) { @tub.cool() }
 
 pub fn Hardware.set_power(edit self, is_on: Bool) { @has_power = is_on }

@@ -1,4 +1,5 @@
 // The programs on the dial, and how long each stage should take a healthy machine.
+import ./clean_start
 import ./hardware { heater_watts, inlet_ml_per_second, pump_ml_per_second }
 import ./laundry { max_capacity_ml }
 import ./speed { Rpm }
@@ -37,10 +38,11 @@ pub spec fn Stage.may_precede(self, count: Int) -> Bool {
     and (self is :stop) == (count == 0)
 }
 
-pub fn Program.stages(self) -> List<Stage> {
+// Every stage that a cycle is planned to run, if it starts with this much water standing.
+pub fn Program.stages(self, standing_ml: StandingMl) -> List<Stage> {
+  opening = clean_start.opening_stages(standing_ml)
   match self {
-    :quick | :cotton | :hot | :delicate => [
-      :sense,
+    :quick | :cotton | :hot | :delicate => opening + [
       :fill,
       :heat,
       :wash,
@@ -55,7 +57,7 @@ pub fn Program.stages(self) -> List<Stage> {
       :spin,
       :stop,
     ]
-    :rinse => [:sense, :refill, :rinse, :drain, :balance, :spin, :stop]
+    :rinse => opening + [:refill, :rinse, :drain, :balance, :spin, :stop]
     :spin => [:drain, :balance, :spin, :stop]
   }
 }

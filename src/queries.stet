@@ -50,7 +50,7 @@ fn describe_washer(washer: Washer, last_event: Int) -> StatusReply {
   // No heat outlasts its cycle.
   claim washer.run is not none or result.celsius == 15
 
-  sensors = washer.hardware.sensors()
+  sensors = washer.sensors()
   StatusReply {
     now: washer.now,
     has_power: washer.hardware.has_power,
@@ -58,7 +58,7 @@ fn describe_washer(washer: Washer, last_event: Int) -> StatusReply {
     rpm: washer.hardware.rpm,
     imbalance_grams: sensors.imbalance_grams,
     level_ml: sensors.level_ml,
-    celsius: washer.millicelsius() / 1_000,
+    celsius: sensors.millicelsius / 1_000,
     suds_ppm: sensors.suds_ppm,
     parts: washer.hardware.parts,
     meters: washer.meters(),

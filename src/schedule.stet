@@ -53,8 +53,7 @@ pub fn Schedule.new(program: Program, standing_ml: StandingMl = 0) -> Schedule {
   claim result.stage.max_seconds + result.upcoming.sum(stage => stage.max_seconds) <= 5 * 3_600
 
   recipe = Recipe { program, leftover: Leftover { standing_ml, is_drained_first: true } }
-  var upcoming = program.stages()
-  if standing_ml > 0 and upcoming[0] is :sense { upcoming.insert(0, :pump_out) }
+  var upcoming = program.stages(standing_ml)
   quoted = upcoming.sum(stage => recipe.seconds(stage))
   first = upcoming.remove(0)
   Schedule { recipe, stage: first, left: recipe.seconds(first), upcoming, quoted }

@@ -11,9 +11,10 @@ fn Schedule.run_out(edit self) -> List<Stage> {
 
 test "a program that's left alone takes as long as was quoted" {
   chosen = each(Program.all)
-  var schedule = Schedule.new(chosen)
+  standing_ml = each(0, 2_000)
+  var schedule = Schedule.new(chosen, standing_ml)
   expect schedule.remaining() == schedule.quoted
-  expect schedule.run_out() == chosen.stages()
+  expect schedule.run_out() == chosen.stages(standing_ml)
   expect schedule.elapsed == schedule.quoted and schedule.delays.is_empty()
 }
 

@@ -50,11 +50,11 @@ pub fn Tub.heat(edit self, joules: Amount) { @heat_joules += joules }
 
 pub fn Tub.cool(edit self) { @heat_joules = 0 }
 
-// A cycle does this before it fills, so detergent that the last never wetted is thrown away here.
-// Nothing shows it or wets it between cycles, and this covers a washer that was saved with some.
-pub inline fn Tub.add_detergent(edit self, ml: Amount) {
+pub inline fn Tub.add_detergent(edit self, ml: Amount) { @soap_microliters += ml * 1_000 }
+
+// Detergent that's in water stays with that water.
+pub fn Tub.discard_dry_detergent(edit self) {
   if @water_ml() == 0 { @soap_microliters = 0 }
-  @soap_microliters += ml * 1_000
 }
 
 // Lets the laundry take up as much as `max_ml`, until it holds `capacity_ml`.

@@ -41,6 +41,14 @@ test "a rinse thins the soap that stayed in the laundry" {
   expect tub.suds_ppm() == 1_000
 }
 
+test "only detergent that has met no water is discarded" {
+  (level_ml, soaked_ml, microliters) = each((0, 0, 0), (1, 0, 40_000), (0, 1, 40_000))
+  var tub = tub_with(level_ml, soaked_ml)
+  tub.add_detergent(40)
+  tub.discard_dry_detergent()
+  expect tub.soap_microliters == microliters
+}
+
 test "an emptied tub keeps no heat or soap for the next load" {
   var tub = tub_with(7_001, 2_503)
   tub.add_detergent(41)

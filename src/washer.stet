@@ -1,6 +1,7 @@
 // The whole machine: its body, the cycle that's running in it, and the simulated clock.
 import bytes { Bytes }
 import json { Json }
+import ./clean_start
 import ./counters { max_count }
 import ./cycle { Cycle, max_cycle_seconds }
 import ./hardware {
@@ -13,7 +14,6 @@ import ./program { Program, sensing_level_ml, Stage }
 import ./refusal { Refusal }
 import ./schedule { Seconds }
 import ./speed { tumbling_rpm }
-import ./tub { tap_millicelsius }
 
 // This is all that the drawer holds.
 pub type DetergentMl = Int where 0 <= it <= 500
@@ -118,10 +118,8 @@ fn read_meters(hardware: Hardware) -> Usage {
   Usage { water_ml: hardware.tub.metered_ml, energy_joules: hardware.metered_joules }
 }
 
-// No heat outlasts its cycle. The tub's is only cleared as the next one starts, since that also
-// covers a washer that was saved while hot.
-pub fn Washer.millicelsius(self) -> Int {
-  if @run is none { tap_millicelsius } else { @hardware.tub.millicelsius() }
+pub fn Washer.sensors(self) -> Sensors {
+  if @run is none { clean_start.idle_sensors(@hardware) } else { @hardware.sensors() }
 }
 
 pub fn Washer.open_door(edit self) { @hardware.open_door() }
@@ -169,10 +167,8 @@ pub fn Washer.start(edit self, take order: Order) -> Int {
 
   if @run is not none { fail Refusal.busy }
   @hardware.lock_door()
-  @hardware.cool()
+  cycle = clean_start.begin(edit @hardware, order)
   @runs_started += 1
-  cycle = Cycle.new(order.program, @hardware.sensors())
-  if cycle.schedule.stage is not :pump_out { @hardware.add_detergent(order.detergent_ml) }
   @run = Run { id: @runs_started, order, started_at: @now, cycle }
   @runs_started
 }
@@ -382,9 +378,6 @@ fn run_second(edit hardware: Hardware, edit run: Run) {
 
   run.used = run.used.plus(read_meters(hardware).minus(before))
   if not hardware.has_power { return run.cycle.wait_for_power() }
-  was_pumping_out = run.cycle.schedule.stage is :pump_out
   run.cycle.review(hardware.sensors())
-  if was_pumping_out and run.cycle.schedule.stage is :sense {
-    hardware.add_detergent(run.order.detergent_ml)
-  }
+  clean_start.add_detergent_if_due(edit hardware, run.order, run.cycle.schedule)
 }

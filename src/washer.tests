@@ -877,7 +877,7 @@ test "a washer that was saved while hot starts its next cycle cold" {
       + "/hYZQB8ZQB8ZgD4AAIH2CaECHmdW0eCDwBUvGd8wGaAPGMhFdGhpbmcBwCu7God0MgCDyxFex0T4wJtRwJtR"
       + "wJtRABloEA=="
   )
-  expect washer.millicelsius() == 15_000
+  expect washer.sensors().millicelsius == 15_000
   washer.act(:start(:delicate, 0))
   expect washer.hardware.tub.millicelsius() == 15_000
   washer.run_until(:wash)
