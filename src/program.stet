@@ -1,4 +1,7 @@
 // The programs on the dial, and how long each stage should take a healthy machine.
+part old_saves
+
+import bytes { Bytes }
 import ./clean_start
 import ./hardware { heater_watts, inlet_ml_per_second, pump_ml_per_second }
 import ./laundry { max_capacity_ml }
@@ -77,31 +80,19 @@ pub const average_soaked_ml = 8_000
 // The tub is never fuller than when a spin has wrung out the wettest load, with the pump dead.
 pub type StandingMl = Int where 0 <= it <= max_capacity_ml * 3 / 4
 
-// The water that earlier cycles left.
-pub data Leftover {
-  standing_ml: StandingMl = 0,
-  // A cycle that was saved before there was `pump_out` washes in that water, and keeps its plan.
-  is_drained_first: Bool = false,
-  soaked_ml: Amount = 0,  // In the laundry. Only such a cycle has this.
-}
-
-// The most that can stand above the wash level, and so has to be heated too.
-fn Leftover.surplus_ml(self) -> Int {
-  if @is_drained_first { return 0 }
-
-  // The load holds at least what it did at the start, so its wash level is at least this.
-  @standing_ml - (wash_level_for(@soaked_ml) + overshoot_ml)
-}
-
 // The inlet is shut a second late at worst, so a level can be this much over its mark.
 const overshoot_ml = inlet_ml_per_second
 
-// A program, fitted to a load.
+// A program, fitted to a load and to the water that earlier cycles left standing.
 pub data Recipe {
   program: Program,
   soaked_ml: SoakedMl = average_soaked_ml,  // Until it's sensed, this is a guess.
   is_spin_slowed: Bool = false,
   leftover: Leftover = Leftover {},
+}
+
+pub fn Recipe.new(program: Program, standing_ml: StandingMl) -> Recipe {
+  Recipe { program, leftover: Leftover.new(standing_ml) }
 }
 
 pub fn Recipe.wash_level_ml(self) -> Int { wash_level_for(@soaked_ml) }
@@ -112,20 +103,20 @@ pub fn Recipe.rinse_level_ml(self) -> Int { 12_000 + @soaked_ml / 2 }
 
 pub fn Recipe.millicelsius(self) -> Int { @program.celsius * 1_000 }
 
-// The time for leftover water doesn't depend on the load that's sensed, so all of it is in the
-// quote, and none in `load_size`.
 pub fn Recipe.seconds(self, stage: Stage) -> Int {
   claim 1 <= result <= stage.max_seconds
 
+  @planned_seconds(stage) + @old_plan_extra_seconds(stage)
+}
+
+// The time for leftover water doesn't depend on the load that's sensed, so all of it is in the
+// quote, and none in `load_size`.
+fn Recipe.planned_seconds(self, stage: Stage) -> Int {
   match stage {
     :pump_out => max(1, draining_seconds(@leftover.standing_ml))
     :sense => sensing_seconds
     :fill => (@wash_level_ml() - sensing_level_ml).ceil_div(inlet_ml_per_second)
-    :heat => {
-      surplus_ml = @leftover.surplus_ml()
-      @heating_seconds(@wash_level_ml() + overshoot_ml + @soaked_ml)
-        + if surplus_ml > 0 { @heating_seconds(surplus_ml) } else { 0 }
-    }
+    :heat => @heating_seconds(@wash_level_ml() + overshoot_ml + @soaked_ml)
     // The heaviest load is washed half as long again as an empty drum.
     :wash =>
       max(1, @program.wash_seconds + @program.wash_seconds * @soaked_ml / (2 * max_soaked_ml))

@@ -2,7 +2,7 @@
 // has to be given a reason.
 import bytes { Bytes }
 import ./counters { max_count }
-import ./program { Leftover, Program, Recipe, Stage, StandingMl }
+import ./program { Program, Recipe, Stage, StandingMl }
 
 pub type Reason =
   | load_size  // The load isn't the average one. This is negative for a light load.
@@ -52,7 +52,7 @@ pub fn Schedule.new(program: Program, standing_ml: StandingMl = 0) -> Schedule {
   claim result.is_in_order()
   claim result.stage.max_seconds + result.upcoming.sum(stage => stage.max_seconds) <= 5 * 3_600
 
-  recipe = Recipe { program, leftover: Leftover { standing_ml, is_drained_first: true } }
+  recipe = Recipe.new(program, standing_ml)
   var upcoming = program.stages(standing_ml)
   quoted = upcoming.sum(stage => recipe.seconds(stage))
   first = upcoming.remove(0)
