@@ -1,42 +1,13 @@
 // These tests speak the protocol to a State, with no network or disk.
-import json { Json }
+import ./client {
+  add_laundry, loaded_with, run_cycle, see_cycle, see_drum, see_page, see_receipt, see_status,
+  see_totals, SeenCycle, SeenEvent, SeenTab, send, send_all, state_after, told,
+}
 import ./hardware { Condition, Part }
 import ./laundry { Absorbency }
 import ./program { Program }
-import ./queries
 import ./schedule { Reason }
 import ./washer { DetergentMl, Usage }
-
-// A refused request's draft is discarded, as it is in the store.
-fn send(edit state: State, line: Str) -> Text {
-  var draft = copy state
-  reply = respond(edit draft, line) catch e { return "ERR {e.name}" }
-  state = draft
-  reply
-}
-
-fn respond(edit state: State, line: Str) -> Text {
-  match protocol.parse(line) {
-    :query(query) => queries.run(state, query)
-    :command(command) => run(edit state, command, is_memory_short: false)
-  }
-}
-
-fn send_all(edit state: State, lines: [Str]) {
-  for line in lines { expect send(edit state, line).starts_with("OK") }
-}
-
-fn state_after(lines: [Str]) -> State {
-  var state = State.new()
-  send_all(edit state, lines)
-  state
-}
-
-// Returns the JSON in a query's reply.
-fn ask(state: State, line: Str) -> json.Doc {
-  var draft = copy state
-  json.parse(send(edit draft, line).trim_prefix("OK "))
-}
 
 test "a malformed request is refused" {
   var state = State.new()
@@ -114,13 +85,11 @@ test "a new machine's status" {
 test "a cycle is reported as it runs, and then in a receipt" {
   var state = state_after(["LOAD boot 500 0", "CLOSE", "ADVANCE 16", "START ann spin 0"])
   send_all(edit state, ["ADVANCE 200"])
-  status = ask(state, "STATUS")
-  expect status.at("rpm").int() == 1_400 and status.at("imbalance_grams").int() == 500
-  expect status.at("cycle").at("state").text() == "running"
-  expect status.at("cycle").at("stage").text() == "spin"
-  expect status.at("cycle").at("remaining_seconds").int() == 284
-  expect status.at("cycle").at("finish_at").int() == 500
-  expect ask(state, "DRUM").at("garments").item(0).at("clings_at_degrees").int() % 30 == 0
+  expect see_status(state).rpm == 1_400 and see_status(state).imbalance_grams == 500
+  running = see_cycle(state)
+  expect running.state == "running" and running.stage == "spin"
+  expect running.remaining_seconds == 284 and running.finish_at == 500
+  expect see_drum(state).garments[0].clings_at_degrees is some(degrees) and degrees % 30 == 0
 
   send_all(edit state, ["ADVANCE 1000"])
   joules = state.washer.meters().energy_joules
@@ -134,8 +103,8 @@ test "a cycle is reported as it runs, and then in a receipt" {
 
 test "laundry is heavier when it comes out, and a fault is named in the receipt" {
   var state = state_after(["LOAD duvet 9000 400", "CLOSE", "START ann quick 0", "ADVANCE 3600"])
-  receipt = ask(state, "RECEIPT 1")
-  expect receipt.at("state").text() == "faulted" and receipt.at("fault").text() == "overloaded"
+  receipt = see_receipt(state, 1)
+  expect receipt.state == "faulted" and receipt.fault == "overloaded"
   expect send(edit state, "DRUM")
     == `OK {"garments":[{"name":"duvet","grams":9000,"absorbency":400,"wet_grams":39200,`
       + `"clings_at_degrees":null}]}`
@@ -144,16 +113,15 @@ test "laundry is heavier when it comes out, and a fault is named in the receipt"
 test "a garment that's added to wet ones takes its share of their water" {
   var state = state_after(["LOAD towel 500 200", "CLOSE", "START ann rinse 0", "ADVANCE 200"])
   send_all(edit state, ["CANCEL", "ADVANCE 200"])
-  expect ask(state, "DRUM").at("garments").item(0).at("wet_grams").int() == 1_500
+  expect see_drum(state).garments[0].wet_grams == 1_500
 
   send_all(edit state, ["OPEN", "LOAD shirt 1000 300"])
-  drum = ask(state, "DRUM")
-  expect [0, 1].map(i => drum.at("garments").item(i).at("wet_grams").int()) == [750, 1_750]
+  expect see_drum(state).garments.map(garment => garment.wet_grams) == [750, 1_750]
 }
 
 test "a receipt has the speed that was chosen, even if the drum never reached it" {
   var state = state_after(["CLOSE", "START ann spin 0", "ADVANCE 84"])
-  expect see(state).rpm == 100
+  expect see_status(state).rpm == 100
 
   send_all(edit state, ["CANCEL", "ADVANCE 100"])
   receipt = see_receipt(state, 1)
@@ -163,8 +131,8 @@ test "a receipt has the speed that was chosen, even if the drum never reached it
 
 test "a blocked pump keeps the door locked, until it's mended and the water is pumped out" {
   var state = state_after(["PART pump dead", "CLOSE", "START ann quick 0", "ADVANCE 86400"])
-  expect ask(state, "STATUS").at("parts").at("pump").text() == "dead"
-  expect ask(state, "RECEIPT 1").at("fault").text() == "drain_failed"
+  expect see_status(state).parts.get("pump") == "dead"
+  expect see_receipt(state, 1).fault == "drain_failed"
   expect send(edit state, "OPEN") == "ERR door_locked"
   send_all(edit state, ["PART pump ok", "START bo spin 0", "ADVANCE 600", "OPEN"])
 }
@@ -178,8 +146,9 @@ test "the buttons do nothing without power, but an unlocked door still opens" {
   expect send(edit state, "CANCEL") == "ERR no_power"
 
   send_all(edit state, ["POWER on", "CANCEL", "ADVANCE 100"])
-  expect ask(state, "RECEIPT 1").at("state").text() == "canceled"
-  expect send(edit state, "RECEIPT 1").contains(`"delays":{"power_cut":60,"stopped_early":-384}`)
+  expect see_receipt(state, 1).state == "canceled"
+  delays = see_receipt(state, 1).delays
+  expect delays.keys() == ["power_cut", "stopped_early"] and delays.values() == [60, -384]
 }
 
 test "each roommate's total is the sum of their receipts, whether or not the cycles finished" {
@@ -189,18 +158,15 @@ test "each roommate's total is the sum of their receipts, whether or not the cyc
   send_all(edit state, ["START cy rinse 0", "ADVANCE 10"])
   expect send(edit state, "START dee rinse 0") == "ERR busy"
 
-  totals = ask(state, "TOTALS")
-  roommates = totals.at("roommates")
-  expect ["ann", "bo", "cy"].map(name => roommates.at(name).at("cycles").int()) == [1, 2, 0]
-  expect not send(edit state, "TOTALS").contains("dee")
-
-  unit = each("water_ml", "energy_joules")
-  used = [1, 2, 3].map(id => ask(state, "RECEIPT {id}").at("used").at(unit).int())
-  running = totals.at("running").at(unit).int()
-  expect used.all(amount => amount > 0) and running > 0
-  expect roommates.at("ann").at("used").at(unit).int() == used[1]
-  expect roommates.at("bo").at("used").at(unit).int() == used[0] + used[2]
-  expect totals.at("meters").at(unit).int() == used.sum() + running
+  totals = see_totals(state)
+  used = [1, 2, 3].map(id => see_receipt(state, id).used)
+  expect (used + [totals.running]).all(usage => usage.water_ml > 0 and usage.energy_joules > 0)
+  expect totals.roommates == Map.of_pairs([
+    ("ann", SeenTab { cycles: 1, used: used[1] }),
+    ("bo", SeenTab { cycles: 2, used: used[0].plus(used[2]) }),
+    ("cy", SeenTab { cycles: 0, used: Usage {} }),
+  ])
+  expect totals.meters == used[0].plus(used[1]).plus(used[2]).plus(totals.running)
 }
 
 test "a house has room for 1,000 roommates" {
@@ -215,34 +181,12 @@ test "a house has room for 1,000 roommates" {
 
 // ## What one cycle leaves for the next
 
-// Adds so many of this garment, and closes the door.
-fn add_laundry(edit state: State, count: Int, garment: Str) {
-  send_all(edit state, ["OPEN"])
-  for _ in 0..count { send_all(edit state, ["LOAD {garment}"]) }
-  send_all(edit state, ["CLOSE"])
-}
-
-fn loaded_with(count: Int, garment: Str) -> State {
-  var state = State.new()
-  add_laundry(edit state, count, garment)
-  state
-}
-
-// Runs a cycle to its end, and returns its receipt.
-fn run_cycle(edit state: State, order: Str) -> Text {
-  id = send(edit state, "START {order}").trim_prefix("OK ")
-  send_all(edit state, ["ADVANCE 25200"])
-  receipt = send(edit state, "RECEIPT {id}")
-  expect receipt.starts_with("OK")
-  receipt
-}
-
 test "an overloaded load is still overloaded when it's wet, though it can be spun" {
   var state = loaded_with(100, "t 120 400")
-  expect run_cycle(edit state, "ann cotton 0").contains(`"fault":"overloaded"`)
-  expect run_cycle(edit state, "ann cotton 0").contains(`"fault":"overloaded"`)
-  expect run_cycle(edit state, "ann spin 0").contains(`"state":"finished"`)
-  expect run_cycle(edit state, "ann cotton 0").contains(`"fault":"overloaded"`)
+  expect run_cycle(edit state, "ann cotton 0").fault == "overloaded"
+  expect run_cycle(edit state, "ann cotton 0").fault == "overloaded"
+  expect run_cycle(edit state, "ann spin 0").state == "finished"
+  expect run_cycle(edit state, "ann cotton 0").fault == "overloaded"
 }
 
 test "a load that's canceled and started again is sensed in full" {
@@ -251,43 +195,43 @@ test "a load that's canceled and started again is sensed in full" {
   heater = each("ok", "weak")
   send_all(edit state, ["PART heater {heater}"])
   receipt = run_cycle(edit state, "ann cotton 0")
-  expect receipt.contains(`"sensed_load_grams":7500,`) and receipt.contains(`"load_size":749`)
-  expect receipt.contains("slow_heat") == (heater == "weak")
+  expect receipt.sensed_load_grams == 7_500 and receipt.delays.get("load_size") == 749
+  expect receipt.delays.has("slow_heat") == (heater == "weak")
 }
 
 test "garments that are added to wet ones are sensed with them, until they're unloaded" {
   var state = loaded_with(20, "t 200 200")
-  expect run_cycle(edit state, "ann cotton 0").contains(`"sensed_load_grams":4000,`)
+  expect run_cycle(edit state, "ann cotton 0").sensed_load_grams == 4_000
   add_laundry(edit state, 10, "t 200 200")
-  expect run_cycle(edit state, "ann cotton 0").contains(`"sensed_load_grams":6000,`)
+  expect run_cycle(edit state, "ann cotton 0").sensed_load_grams == 6_000
   send_all(edit state, ["OPEN", "UNLOAD"])
   add_laundry(edit state, 5, "t 200 200")
-  expect run_cycle(edit state, "ann cotton 0").contains(`"sensed_load_grams":1000,`)
+  expect run_cycle(edit state, "ann cotton 0").sensed_load_grams == 1_000
 }
 
 test "a load that holds exactly 30 liters can be washed twice" {
   var state = loaded_with(100, "t 75 400")
   for _ in 0..2 {
     receipt = run_cycle(edit state, "ann cotton 0")
-    expect receipt.contains(`"state":"finished"`) and not receipt.contains("slow_heat")
-    expect receipt.contains(`"sensed_load_grams":15000,`) and receipt.contains(`"load_size":2348`)
+    expect receipt.state == "finished" and not receipt.delays.has("slow_heat")
+    expect receipt.sensed_load_grams == 15_000 and receipt.delays.get("load_size") == 2_348
   }
 }
 
 test "a mended pump and a sound heater aren't blamed for the water that was left standing" {
   var state = loaded_with(100, "t 75 400")
   send_all(edit state, ["PART pump dead"])
-  expect run_cycle(edit state, "ann rinse 0").contains(`"fault":"drain_failed"`)
-  expect ask(state, "STATUS").at("level_ml").int() == 27_000
+  expect run_cycle(edit state, "ann rinse 0").fault == "drain_failed"
+  expect see_status(state).level_ml == 27_000
 
   send_all(edit state, ["PART pump ok"])
   chosen = each("spin", "hot")
   receipt = run_cycle(edit state, "ann {chosen} 0")
-  expect receipt.contains(`"state":"finished"`)
-  expect not receipt.contains("slow_drain") and not receipt.contains("slow_heat")
-  if chosen == "hot" { expect receipt.contains(`"sensed_load_grams":15000,`) }
+  expect receipt.state == "finished"
+  expect not receipt.delays.has("slow_drain") and not receipt.delays.has("slow_heat")
+  if chosen == "hot" { expect receipt.sensed_load_grams == 15_000 }
   if chosen == "spin" {
-    expect receipt.contains(`"started_at":25200,"quoted_finish_at":25720,`)
+    expect receipt.started_at == 25_200 and receipt.quoted_finish_at == 25_720
   }
 
   send_all(edit state, ["OPEN"])
@@ -300,7 +244,7 @@ test "nobody pays to rinse out detergent that another roommate never used" {
     "spun" => _ = run_cycle(edit state, "ann spin 500")
     else => {
       send_all(edit state, ["PART inlet dead"])
-      expect run_cycle(edit state, "ann cotton 200").contains(`"fault":"fill_failed"`)
+      expect run_cycle(edit state, "ann cotton 200").fault == "fill_failed"
       send_all(edit state, ["PART inlet ok"])
     }
   }
@@ -308,15 +252,21 @@ test "nobody pays to rinse out detergent that another roommate never used" {
   send_all(edit state, ["OPEN", "UNLOAD"])
   add_laundry(edit state, 20, "t 200 200")
   receipt = run_cycle(edit state, "bo quick 0")
-  expect receipt.contains(`"extra_rinses":0,`) and receipt.contains(`"water_ml":48000,`)
+  expect receipt.extra_rinses == 0 and receipt.used.water_ml == 48_000
 }
 
 test "detergent stays in wet laundry, and is still there for the next cycle" {
   var state = loaded_with(20, "t 200 200")
   send_all(edit state, ["START ann cotton 500", "ADVANCE 200", "CANCEL", "ADVANCE 200"])
-  expect ask(state, "STATUS").at("suds_ppm").int() == 31_250
+  expect see_status(state).suds_ppm == 31_250
   send_all(edit state, ["START ann rinse 0"])
-  expect ask(state, "STATUS").at("suds_ppm").int() == 31_250
+  expect see_status(state).suds_ppm == 31_250
+}
+
+// The water's level in milliliters, its degrees and its suds.
+fn see_water(state: State) -> (Int, Int, Int) {
+  status = see_status(state)
+  (status.level_ml, status.celsius, status.suds_ppm)
 }
 
 // Bo has left 2 liters of suds, and there are dry towels in the drum.
@@ -324,7 +274,7 @@ fn after_bo() -> State {
   var state = state_after(["CLOSE", "START bo quick 500", "ADVANCE 10", "POWER off", "ADVANCE 60"])
   send_all(edit state, ["RELEASE", "POWER on"])
   add_laundry(edit state, 20, "towel 200 300")
-  expect send(edit state, "STATUS").contains(`"level_ml":2000,"celsius":15,"suds_ppm":250000,`)
+  expect see_water(state) == (2_000, 15, 250_000)
   expect state.washer.now == 70 and state.history.last_id == 33
   state
 }
@@ -332,20 +282,21 @@ fn after_bo() -> State {
 test "nobody pays to rinse out suds that another roommate left standing" {
   var state = after_bo()
   receipt = run_cycle(edit state, "cy quick 0")
-  expect receipt.contains(`"used":{"water_ml":57000,"energy_joules":1558107}`)
-  expect receipt.contains(`"state":"finished"`) and receipt.contains(`"finish_at":2612,`)
-  expect receipt.contains(`"delays":{"load_size":235}`)
+  expect receipt.used == Usage { water_ml: 57_000, energy_joules: 1_558_107 }
+  expect receipt.state == "finished" and receipt.finish_at == 2_612
+  expect receipt.delays == Map.of_pairs([("load_size", 235)])
 }
 
 test "standing water is pumped out with the drum still, and then sensing begins" {
   var state = after_bo()
   send_all(edit state, ["START cy quick 0", "ADVANCE 6"])
-  expect send(edit state, "STATUS").contains(`"rpm":0,"imbalance_grams":0,"level_ml":200,`)
-  expect ask(state, "STATUS").at("cycle").at("quoted_finish_at").int() == 2_377
+  status = see_status(state)
+  expect status.rpm == 0 and status.imbalance_grams == 0 and status.level_ml == 200
+  expect see_cycle(state).quoted_finish_at == 2_377
 
   send_all(edit state, ["ADVANCE 1"])
-  expect send(edit state, "STATUS").contains(`"level_ml":0,"celsius":15,"suds_ppm":0,`)
-  expect see(state).cycle?.used == Usage { water_ml: 0, energy_joules: 7 * 40 }
+  expect see_water(state) == (0, 15, 0)
+  expect see_cycle(state).used == Usage { water_ml: 0, energy_joules: 7 * 40 }
   expect told(state, 33) == [
     "34 at 70 started 2 cy quick 2377",
     "35 at 70 stage 2 pump_out",
@@ -357,25 +308,25 @@ test "standing water is pumped out with the drum still, and then sensing begins"
 test "a cycle's own detergent isn't pumped out with the standing water" {
   var state = each(after_bo(), loaded_with(20, "towel 200 300"))
   receipt = run_cycle(edit state, "cy quick 100")
-  expect receipt.contains(`"state":"finished"`) and receipt.contains(`"extra_rinses":1,`)
-  expect receipt.contains(`"water_ml":75000,`)
+  expect receipt.state == "finished" and receipt.extra_rinses == 1
+  expect receipt.used.water_ml == 75_000
 }
 
 test "a dead pump stops a cycle before it adds anything to the standing water" {
   var state = after_bo()
   send_all(edit state, ["PART pump dead"])
   receipt = run_cycle(edit state, "cy quick {each(0, 500)}")
-  expect receipt.contains(`"fault":"drain_failed"`) and receipt.contains(`"water_ml":0,`)
-  expect receipt.contains(`"sensed_load_grams":null,`)
-  expect send(edit state, "STATUS").contains(`"level_ml":2000,"celsius":15,"suds_ppm":250000,`)
-  expect see(state).door == "closed"
+  expect receipt.fault == "drain_failed" and receipt.used.water_ml == 0
+  expect receipt.sensed_load_grams is none
+  expect see_water(state) == (2_000, 15, 250_000)
+  expect see_status(state).door == "closed"
 }
 
 test "a weak pump gets more time for the standing water" {
   var state = after_bo()
   send_all(edit state, ["PART pump weak"])
   receipt = run_cycle(edit state, "cy quick 0")
-  expect receipt.contains(`"state":"finished"`) and receipt.contains(`"water_ml":57000,`)
+  expect receipt.state == "finished" and receipt.used.water_ml == 57_000
   expect told(state, 37)[..2] == ["38 at 77 delay 2 slow_drain 7 2384", "39 at 84 stage 2 sense"]
 }
 
@@ -399,19 +350,18 @@ test "a weak pump that's mended gives back the time that it didn't need" {
 test "the detergent of a cycle that never got to sensing is thrown away" {
   var state = after_bo()
   send_all(edit state, ["START cy quick 500", "POWER off", "RELEASE"])
-  expect ask(state, "STATUS").at("suds_ppm").int() == 250_000
+  expect see_status(state).suds_ppm == 250_000
 
   send_all(edit state, ["POWER on"])
   receipt = run_cycle(edit state, "di quick 0")
-  expect receipt.contains(`"state":"finished"`) and receipt.contains(`"extra_rinses":0,`)
-  expect receipt.contains(`"water_ml":57000,`)
+  expect receipt.state == "finished" and receipt.extra_rinses == 0
+  expect receipt.used.water_ml == 57_000
 }
 
 test "pumping out waits through a power cut, and a cancel skips to the last stage" {
   var state = after_bo()
   send_all(edit state, ["START cy quick 100", "ADVANCE 3", "POWER off", "ADVANCE 60", "POWER on"])
-  expect see(state).cycle?.stage == "pump_out"
-    and ask(state, "STATUS").at("level_ml").int() == 1_100
+  expect see_cycle(state).stage == "pump_out" and see_status(state).level_ml == 1_100
 
   var canceled = copy state
   send_all(edit canceled, ["CANCEL", "ADVANCE 100"])
@@ -427,12 +377,12 @@ test "detergent meets wet laundry as sensing begins, and in a spin at the start"
   send_all(edit state, ["POWER on"])
   var spun = copy state
   send_all(edit spun, ["START cy spin 100"])
-  expect see(spun).cycle?.stage == "drain" and ask(spun, "STATUS").at("suds_ppm").int() == 50_000
+  expect see_cycle(spun).stage == "drain" and see_status(spun).suds_ppm == 50_000
 
   send_all(edit state, ["START cy quick 100", "ADVANCE 3"])
-  expect ask(state, "STATUS").at("suds_ppm").int() == 0
+  expect see_status(state).suds_ppm == 0
   send_all(edit state, ["ADVANCE 1"])
-  expect see(state).cycle?.stage == "sense" and ask(state, "STATUS").at("suds_ppm").int() == 100_000
+  expect see_cycle(state).stage == "sense" and see_status(state).suds_ppm == 100_000
 }
 
 // A dead pump has left 19,920 ml standing, and has been mended.
@@ -440,7 +390,7 @@ fn after_failed_drain() -> State {
   var state = loaded_with(40, "towel 250 300")
   send_all(edit state, ["START ann rinse 0", "ADVANCE 620", "PART pump dead", "ADVANCE 9000"])
   send_all(edit state, ["PART pump ok"])
-  expect ask(state, "STATUS").at("level_ml").int() == 19_920
+  expect see_status(state).level_ml == 19_920
   state
 }
 
@@ -464,16 +414,16 @@ test "water that was left standing adds no time to the heating" {
   expect (time_stage(edit state, "pump_out"), time_stage(edit state, "heat")) == (67, 4_116)
 
   send_all(edit state, ["ADVANCE 9000"])
-  receipt = send(edit state, "RECEIPT 2")
-  expect receipt.contains(`"quoted_finish_at":15420,`) and receipt.contains(`"load_size":3719`)
-  expect receipt.contains(`"sensed_load_grams":15000,`)
-  expect not receipt.contains("slow_heat") and not receipt.contains("slow_drain")
+  receipt = see_receipt(state, 2)
+  expect receipt.quoted_finish_at == 15_420 and receipt.delays.get("load_size") == 3_719
+  expect receipt.sensed_load_grams == 15_000
+  expect not receipt.delays.has("slow_heat") and not receipt.delays.has("slow_drain")
 }
 
 test "a spin drains the standing water in its own first stage" {
   var state = after_failed_drain()
   send_all(edit state, ["START bo spin 0"])
-  expect see(state).cycle?.stage == "drain"
+  expect see_cycle(state).stage == "drain"
   send_all(edit state, ["ADVANCE 9000"])
   expect see_receipt(state, 2).finish_at == 10_117
 }
@@ -481,13 +431,13 @@ test "a spin drains the standing water in its own first stage" {
 test "a delicate wash isn't warmed by a hot one that was canceled" {
   var state = loaded_with(40, "towel 200 300")
   send_all(edit state, ["START ann hot 0", "ADVANCE 4000", "CANCEL", "ADVANCE 99"])
-  expect see(state).cycle?.stage == "stop" and ask(state, "STATUS").at("celsius").int() == 60
+  expect see_cycle(state).stage == "stop" and see_status(state).celsius == 60
   send_all(edit state, ["ADVANCE 101"])
-  between = ask(state, "STATUS").at("celsius").int()
+  between = see_status(state).celsius
 
   add_laundry(edit state, 1, "silk 100 100")
   send_all(edit state, ["START bo delicate 0", "ADVANCE 2000"])
-  expect see(state).cycle?.stage == "wash" and ask(state, "STATUS").at("celsius").int() == 30
+  expect see_cycle(state).stage == "wash" and see_status(state).celsius == 30
   expect between == 15
 
   send_all(edit state, ["ADVANCE 9000"])
@@ -497,30 +447,12 @@ test "a delicate wash isn't warmed by a hot one that was canceled" {
 test "water stays hot through a long power cut, and is cold once its cycle is released" {
   var state = loaded_with(5, "towel 200 300")
   send_all(edit state, ["START ann hot 0", "ADVANCE 3662", "POWER off", "ADVANCE 86400"])
-  expect see(state).celsius == 60 and see(state).level_ml == 2_300
+  expect see_status(state).celsius == 60 and see_status(state).level_ml == 2_300
   expect send(edit state, "RELEASE") == "OK"
-  expect see(state).celsius == 15 and see(state).level_ml == 2_300
+  expect see_status(state).celsius == 15 and see_status(state).level_ml == 2_300
 }
 
 // ## The history
-
-// An event as its id, its time, its kind and then its own fields, with its meters left out.
-fn event_line(event: json.Node) -> Text {
-  var words: List<Text> = [event.at("id").json(), "at"]
-  for member in event.entries() {
-    if member.name is not "id" | "meters" { words.push(member.value.json().replace(`"`, "")) }
-  }
-
-  words.join(" ")
-}
-
-// One reply's events.
-fn told(state: State, after: Int) -> List<Text> {
-  var lines = List<Text>()
-  reply = ask(state, "EVENTS {after}")
-  for event in reply.at("events").items() { lines.push(event_line(event)) }
-  lines
-}
 
 test "a new washer has no events, and a request that's refused or changes nothing makes none" {
   var state = State.new()
@@ -533,7 +465,7 @@ test "a new washer has no events, and a request that's refused or changes nothin
   send_all(edit state, ["OPEN", "UNLOAD", "POWER on", "PART pump ok"])
   expect send(edit state, "CANCEL") == "ERR not_running"
   send_all(edit state, ["ADVANCE 100"])
-  expect ask(state, "STATUS").at("last_event").int() == 0
+  expect see_status(state).last_event == 0
 
   send_all(edit state, ["LOAD sock 40 200"])
   expect send(edit state, "EVENTS 0")
@@ -563,21 +495,20 @@ test "what's done to an idle washer is told" {
     "7 at 10 power true",
     "8 at 10 door open",
   ]
-  expect ask(state, "STATUS").at("last_event").int() == 8
+  expect see_status(state).last_event == 8
 }
 
 test "a reply has the next 100 events at most" {
   state = loaded_with(100, "sock 30 100")
   first = told(state, 0)
   expect first.size == 100 and first[99] == "100 at 0 loaded sock 30 100"
-  expect ask(state, "EVENTS 0").at("last_event").int() == 101
+  expect see_page(state, 0).last_event == 101
   expect told(state, 100) == ["101 at 0 door closed"] and told(state, 101) == []
 }
 
 fn meters_at(state: State, id: Int) -> (Int, Int) {
-  reply = ask(state, "EVENTS {id - 1}")
-  meters = reply.at("events").item(0).at("meters")
-  (meters.at("water_ml").int(), meters.at("energy_joules").int())
+  meters = see_page(state, id - 1).events[0].meters
+  (meters.water_ml, meters.energy_joules)
 }
 
 test "a cycle is told from its start to its end, however the time is divided" {
@@ -661,7 +592,7 @@ test "spinning that's lost is told at a power cut, and the wait when the power i
     "14 at 87030 ended 1 finished",
     "15 at 87030 door closed",
   ]
-  expect ask(state, "RECEIPT 1").at("delays").at("power_cut").int() == 86_546
+  expect see_receipt(state, 1).delays.get("power_cut") == 86_546
 }
 
 test "a cut in the balance is no new stage, and the fourth is told as a fault" {
@@ -726,11 +657,11 @@ test "only the newest 10,000 events are kept, and a cycle still runs" {
   oldest = told(state, 2)
   expect oldest.size == 100
   expect oldest[0] == "3 at 0 door closed" and oldest[99] == "102 at 0 door open"
-  expect ask(state, "EVENTS 2").at("last_event").int() == 10_002
+  expect see_page(state, 2).last_event == 10_002
   expect told(state, 10_000) == ["10001 at 0 door closed", "10002 at 0 door open"]
 
   send_all(edit state, ["CLOSE"])
-  expect run_cycle(edit state, "ann spin 0").contains(`"state":"finished"`)
+  expect run_cycle(edit state, "ann spin 0").state == "finished"
   expect state.history.events.size() == 10_000
 }
 
@@ -784,7 +715,7 @@ test "a cycle that's released as it starts costs nothing, and leaves no detergen
   expect see_receipt(state, 1).used == Usage {}
 
   send_all(edit state, ["POWER on", "START cy quick 0", "ADVANCE 10"])
-  expect ask(state, "STATUS").at("suds_ppm").int() == 0
+  expect see_status(state).suds_ppm == 0
 }
 
 test "a release leaves the water in the tub, and the next cycle drains it in its own time" {
@@ -793,13 +724,13 @@ test "a release leaves the water in the tub, and the next cycle drains it in its
   first = see_receipt(state, 1)
   expect first.state == "canceled" and first.finish_at == 70
   expect first.used == Usage { water_ml: 2_000, energy_joules: 791 }
-  expect ask(state, "STATUS").at("level_ml").int() == 2_000
+  expect see_status(state).level_ml == 2_000
 
   send_all(edit state, ["POWER on", "START cy spin 0", "ADVANCE 600"])
   second = see_receipt(state, 2)
   expect second.state == "finished" and second.finish_at == 554 and second.delays.is_empty()
   expect second.used == Usage { water_ml: 0, energy_joules: 133_260 }
-  expect ask(state, "STATUS").at("level_ml").int() == 0
+  expect see_status(state).level_ml == 0
 }
 
 test "a released cycle keeps the fault that was already named" {
@@ -845,7 +776,7 @@ test "a release is refused until the drum has coasted to a stop" {
   var state = state_after(["CLOSE", "START ann spin 0", "ADVANCE 200", "POWER off"])
   expect_release_refused(edit state)
   send_all(edit state, ["ADVANCE 139"])
-  expect ask(state, "STATUS").at("rpm").int() == 10
+  expect see_status(state).rpm == 10
   expect_release_refused(edit state)
 
   send_all(edit state, ["ADVANCE 1"])
@@ -855,7 +786,7 @@ test "a release is refused until the drum has coasted to a stop" {
 
 test "a release works with water at the sill, but above it the cycle waits for the power" {
   var state = state_after(["CLOSE", "START ann quick 0", "ADVANCE 20", "POWER off", "ADVANCE 60"])
-  expect ask(state, "STATUS").at("level_ml").int() == 4_000
+  expect see_status(state).level_ml == 4_000
   var released = copy state
   send_all(edit released, ["RELEASE", "OPEN"])
 
@@ -868,9 +799,9 @@ test "a release works with water at the sill, but above it the cycle waits for t
 test "a release is refused once a coasting drum has wrung water out to above the sill" {
   var state = loaded_with(40, "towel 200 300")
   send_all(edit state, ["START ann rinse 0", "ADVANCE 620", "POWER off"])
-  expect see(state).level_ml == 0
+  expect see_status(state).level_ml == 0
   send_all(edit state, ["ADVANCE 600"])
-  expect see(state).rpm == 0 and see(state).level_ml == 4_560
+  expect see_status(state).rpm == 0 and see_status(state).level_ml == 4_560
   expect_release_refused(edit state)
 
   send_all(edit state, ["POWER on", "ADVANCE 9000"])
@@ -891,54 +822,18 @@ test "a release doesn't let out the water that a dead pump left" {
 // every second.
 type Poller {
   state: State = State.new(),
-  lines: List<Text> = [],  // As `event_line` writes them.
+  lines: List<Text> = [],  // As `told` gives them.
   meters: List<Usage> = [],
   garments: Int = 0,
   dark_seconds: Int = 0,
   is_canceled: Bool = false,  // STATUS doesn't show this until the cycle is over.
 }
 
-data SeenCycle {
-  id: Int,
-  roommate: Text,
-  program: Text,
-  state: Text,
-  stage: Text?,
-  fault: Text?,
-  finish_at: Int,
-  delays: Map<Text, Int>,
-  spin_rpm: Int?,
-  used: Usage,
-}
-
-data Seen {
-  now: Int,
-  has_power: Bool,
-  door: Text,
-  rpm: Int,
-  level_ml: Int,
-  celsius: Int,
-  parts: Map<Text, Text>,
-  meters: Usage,
-  cycle: SeenCycle?,
-}
-
-SeenCycle is Json
-Seen is Json
-
-fn see(state: State) -> Seen {
-  json.decode<Seen>(queries.run(state, :status).trim_prefix("OK "))
-}
-
-fn see_receipt(state: State, id: Int) -> SeenCycle {
-  ask(state, "RECEIPT {id}").root().decode<SeenCycle>()
-}
-
 // The line is a command, or ADVANCE 1.
 fn Poller.step(edit self, line: Str) {
-  before = see(@state)
+  before = see_status(@state)
   if send(edit @state, line).starts_with("ERR") { return }
-  after = see(@state)
+  after = see_status(@state)
   var news = List<Text>()
   if after.has_power != before.has_power { news.push("power {after.has_power}") }
   for part, condition in after.parts {
@@ -1037,16 +932,6 @@ fn Step.lines(self) -> List<Text> {
   }
 }
 
-// The fields of any event that the rules speak of.
-data SeenEvent is Json {
-  kind: Text,
-  meters: Usage,
-  cycle: Int?,
-  reason: Text?,
-  seconds: Int = 0,
-  finish_at: Int?,
-}
-
 // Sends the lines to a new washer, with each ADVANCE whole, and checks all that it tells.
 fn check_history(lines: [Text]) {
   var state = State.new(), poller = Poller {}
@@ -1061,7 +946,7 @@ fn check_history(lines: [Text]) {
   var all_lines = List<Text>(), events = List<SeenEvent>()
   while events.size < state.history.last_id {
     all_lines.append(told(state, events.size))
-    events.append(ask(state, "EVENTS {events.size}").at("events").decode<List<SeenEvent>>())
+    events.append(see_page(state, events.size).events)
   }
 
   expect all_lines == poller.lines and events.map(event => event.meters) == poller.meters
