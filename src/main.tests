@@ -15,10 +15,20 @@ fn with_server_at(speed: Int, scenario: fn()) {
 // This server's clock only moves for ADVANCE.
 fn with_server(scenario: fn()) { with_server_at(0, scenario) }
 
-// Sends a request on the named connection, which stays open. Returns the reply, which is empty if
-// there wasn't one.
-fn send(connection: Str, request: Str) -> Text {
-  write_bytes(connection, "{request}\n", 10s).bytes().utf8_lossy().trim_end()
+// Sends the text, which may be empty, on the named connection, which stays open. Returns what
+// arrives within the limit, which may be nothing.
+fn listen(connection: Str, text: Str, limit: Duration) -> Text {
+  write_bytes(connection, text, limit).bytes().utf8_lossy().trim_end()
+}
+
+fn send(connection: Str, request: Str) -> Text { listen(connection, "{request}\n", 10s) }
+
+// Each command has to get `OK`. Only a start or an advance has a number after that.
+fn send_all(connection: Str, commands: [Str]) {
+  for command in commands {
+    (word, number) = send(connection, command).cut(' ')
+    expect word == "OK" and (number is not none) == (command.cut(' ').0 is "START" | "ADVANCE")
+  }
 }
 
 test "what was loaded is still there after the server loses power" {
@@ -32,16 +42,11 @@ test "what was loaded is still there after the server loses power" {
 
 test "wet laundry is sensed in full after the server is killed between cycles" {
   with_server(() => {
-    for _ in 0..30 { expect send("before", "LOAD t 200 250") == "OK" }
-    for request in ["CLOSE", "START ann cotton 60", "ADVANCE 200", "CANCEL", "ADVANCE 200"] {
-      expect send("before", request).starts_with("OK")
-    }
-
+    for _ in 0..30 { send_all("before", ["LOAD t 200 250"]) }
+    send_all("before", ["CLOSE", "START ann cotton 60", "ADVANCE 200", "CANCEL", "ADVANCE 200"])
     kill()
     start([])
-    for request in ["START ann cotton 0", "ADVANCE 25200"] {
-      expect send("after", request).starts_with("OK")
-    }
+    send_all("after", ["START ann cotton 0", "ADVANCE 25200"])
 
     receipt = send("after", "RECEIPT 2")
     expect receipt.contains(`"sensed_load_grams":7500,`) and receipt.contains(`"load_size":749`)
@@ -66,7 +71,7 @@ fn look_after_doubt(connection: Str, query: Str) -> Text {
 test "a caller who gives up waiting for a slow disk doesn't load their towel twice" {
   with_server(() => {
     set_disk_fault(:slow(5s))
-    expect write_bytes("ann", "LOAD towel 600 300\n", 1s).bytes().is_empty()
+    expect listen("ann", "LOAD towel 600 300\n", 1s) == ""
     if not look_after_doubt("ann-again", "DRUM").contains("towel") {
       _ = send("ann-again", "LOAD towel 600 300")
     }
@@ -80,8 +85,8 @@ test "whatever kept a command from being confirmed, what its caller then sees is
   with_server(() => {
     expect send("ann", "CLOSE") == "OK"
     set_disk_fault(each(DiskFault.slow(5s), :error, :full))
-    reply = write_bytes("ann", each("OPEN\n", "START ann quick 0\n", "ADVANCE 1000\n"), 1s)
-    expect not reply.bytes().starts_with("OK")
+    reply = listen("ann", each("OPEN\n", "START ann quick 0\n", "ADVANCE 1000\n"), 1s)
+    expect not reply.starts_with("OK")
     set_disk_fault(:ok)
 
     seen = look_after_doubt("ann-again", "STATUS")
@@ -151,9 +156,7 @@ test "when one roommate opens the door as another starts, just one of them succe
 // full disk or a failed sync, at each write and sync in turn.
 test "whatever fails as a cycle ends, it's charged once, and a confirmed advance is kept" {
   with_server(() => {
-    for request in ["CLOSE", "START ann rinse 0", "ADVANCE 200"] {
-      expect send("ann", request).starts_with("OK")
-    }
+    send_all("ann", ["CLOSE", "START ann rinse 0", "ADVANCE 200"])
 
     reply = simulate(() => send("ann", "ADVANCE 1000"))
     if look_after_doubt("bo", "STATUS").starts_with(`OK {"now":200,`) {
@@ -171,9 +174,7 @@ test "whatever fails as a cycle ends, it's charged once, and a confirmed advance
 test "when several clients advance at once, each second passes once" {
   with_server(() => {
     simulate(only: [], () => {
-      for request in ["CLOSE", "START ann rinse 0"] {
-        expect send("ann", request).starts_with("OK")
-      }
+      send_all("ann", ["CLOSE", "START ann rinse 0"])
 
       replies = tasks.map_index(3, i => send("client-{i}", "ADVANCE 1000"))
       expect replies.sorted() == ["OK 1000", "OK 2000", "OK 3000"]
@@ -186,7 +187,7 @@ test "when several clients advance at once, each second passes once" {
 
 test "a released cycle is charged once, and doesn't resume after a crash or with the power" {
   with_server(() => {
-    for request in [
+    send_all("before", [
       "LOAD jeans 700 150",
       "LOAD towel 600 300",
       "LOAD shirt 200 150",
@@ -198,13 +199,11 @@ test "a released cycle is charged once, and doesn't resume after a crash or with
       "RELEASE",
       "OPEN",
       "UNLOAD",
-    ] {
-      expect send("before", request).starts_with("OK")
-    }
+    ])
 
     if each(false, true) { power_loss() } else { kill() }
     start([])
-    for request in ["POWER on", "ADVANCE 7200"] { expect send("after", request).starts_with("OK") }
+    send_all("after", ["POWER on", "ADVANCE 7200"])
     expect send("after", "STATUS").contains(`"cycle":null`)
 
     receipt = send("after", "RECEIPT 1")
@@ -227,9 +226,7 @@ test "a released cycle is charged once, and doesn't resume after a crash or with
 
 // This leaves the drum still, and the history at 9 events.
 fn cut_power_in_a_spin() {
-  for request in ["CLOSE", "START ann spin 0", "ADVANCE 200", "POWER off", "ADVANCE 3600"] {
-    expect send("ann", request).starts_with("OK")
-  }
+  send_all("ann", ["CLOSE", "START ann spin 0", "ADVANCE 200", "POWER off", "ADVANCE 3600"])
 }
 
 const one_released_spin = `"ann":{"cycles":1,"used":{"water_ml":0,"energy_joules":46460}}`
@@ -291,7 +288,7 @@ fn simulated_now(connection: Str) -> Int {
 
 test "a cycle runs by itself at the speed that was asked for, even on a slow disk" {
   with_server_at(60, () => {
-    for request in ["CLOSE", "START ann spin 0"] { expect send("ann", request).starts_with("OK") }
+    send_all("ann", ["CLOSE", "START ann spin 0"])
     set_disk_fault(:slow(100ms))
     before = simulated_now("ann")
     wait(20s)
@@ -368,10 +365,7 @@ test "whatever holds up the disk, the clock never races, and it gets going again
 
 test "the door is still locked after the server loses power in a spin" {
   with_server_at(1, () => {
-    for request in ["CLOSE", "START ann spin 0", "ADVANCE 200"] {
-      expect send("before", request).starts_with("OK")
-    }
-
+    send_all("before", ["CLOSE", "START ann spin 0", "ADVANCE 200"])
     power_loss()
     start([])
     expect send("after", "STATUS").contains(`"door":"locked","rpm":1400`)
@@ -389,11 +383,6 @@ test "a shutdown doesn't wait for the clock, or for an idle client" {
 }
 
 // ## Following the history
-
-// Sends the text, which may be empty, and returns what arrives within this time.
-fn listen(connection: Str, text: Str, limit: Duration) -> Text {
-  write_bytes(connection, text, limit).bytes().utf8_lossy().trim_end()
-}
 
 const door_closed = `OK {"events":[{"id":1,"at":10,"kind":"door",`
   + `"meters":{"water_ml":0,"energy_joules":0},"door":"closed"}],"last_event":1}`
@@ -551,7 +540,7 @@ test "a caller who has closed their sending side is still woken by an event" {
 
 test "the running clock ends a wait, and tells what ADVANCE would" {
   with_server_at(7, () => {
-    for request in ["CLOSE", "START ann spin 0"] { expect send("ann", request).starts_with("OK") }
+    send_all("ann", ["CLOSE", "START ann spin 0"])
     expect send("ann", "EVENTS 4 60").contains(`[{"id":5,"at":54,"kind":"stage",`)
     wait(70s)
     expect send("ann", "EVENTS 7").starts_with(
@@ -574,15 +563,13 @@ test "a shutdown ends a wait with an empty list, and isn't held up by it" {
 
 test "events are the same after a crash, and a power cut that spans one is told in full" {
   with_server(() => {
-    for request in ["CLOSE", "START ann spin 0", "ADVANCE 200", "POWER off", "ADVANCE 86400"] {
-      expect send("before", request).starts_with("OK")
-    }
+    send_all("before", ["CLOSE", "START ann spin 0", "ADVANCE 200", "POWER off", "ADVANCE 86400"])
 
     events = send("before", "EVENTS 0")
     if each(false, true) { power_loss() } else { kill() }
     start([])
     expect send("after", "EVENTS 0") == events and events.ends_with(`"last_event":9}`)
-    for request in ["POWER off", "POWER on"] { expect send("after", request) == "OK" }
+    send_all("after", ["POWER off", "POWER on"])
     expect send("after", "EVENTS 10")
       .ends_with(`"reason":"power_cut","seconds":86400,"finish_at":87030}],"last_event":11}`)
   })
@@ -604,9 +591,7 @@ test "an event isn't told while it's still being saved, or if it couldn't be" {
 
 test "whatever fails as a cycle ends, it's saved with its events, and what was told stays true" {
   with_server(() => {
-    for request in ["CLOSE", "START ann spin 0", "ADVANCE 400"] {
-      expect send("ann", request).starts_with("OK")
-    }
+    send_all("ann", ["CLOSE", "START ann spin 0", "ADVANCE 400"])
 
     (heard, _) =
       simulate(() => tasks.all(() => send("bo", "EVENTS 7 2"), () => send("ann", "ADVANCE 100")))
