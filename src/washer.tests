@@ -17,9 +17,13 @@ fn started(program: Program, piles: [Pile], detergent_ml: DetergentMl = 0) -> Wa
     for _ in 0..count { washer.load(Garment { name: "thing", grams, absorbency }) }
   }
 
-  washer.close_door()
-  _ = washer.start(Order { roommate: "ann", program, detergent_ml })
+  washer.start_cycle(program, detergent_ml)
   washer
+}
+
+fn Washer.start_cycle(edit self, program: Program, detergent_ml: DetergentMl = 0) {
+  @close_door()
+  _ = @start(Order { roommate: "ann", program, detergent_ml })
 }
 
 fn Washer.cycle(self) -> Cycle { @run?.cycle else panic("no cycle is running") }
@@ -149,7 +153,7 @@ test "a retumble rearranges the laundry, and can win back the full speed" {
   var washer = started(:cotton, [(2, 500, 200)]), receipts = List<Run>()
   for _ in 0..10 {
     receipts.push(washer.finish())
-    _ = washer.start(Order { roommate: "ann", program: :spin, detergent_ml: 0 })
+    washer.start_cycle(:spin)
   }
 
   expect receipts.any(receipt => receipt.cycle.retumbles > 0 and receipt.cycle.spin_rpm == 1_400)
@@ -186,7 +190,7 @@ test "suds that outlast two extra rinses are a fault, and a rinse program then c
   receipt = washer.finish()
   expect receipt.cycle.outcome is :faulted(:too_sudsy) and receipt.cycle.extra_rinses == 2
 
-  _ = washer.start(Order { roommate: "ann", program: :rinse, detergent_ml: 0 })
+  washer.start_cycle(:rinse)
   expect washer.finish().cycle.outcome is :finished
   expect washer.hardware.tub.suds_ppm() <= 500
 }
@@ -267,7 +271,7 @@ test "a weak inlet gets more time after water was left standing" {
 
   washer.set_condition(:pump, :ok)
   washer.set_condition(:inlet, :weak)
-  _ = washer.start(Order { roommate: "ann", program: :quick, detergent_ml: 0 })
+  washer.start_cycle(:quick)
   expect washer.finish().cycle.outcome is :finished
 }
 
@@ -404,6 +408,8 @@ test "the fourth power cut in a balance or a spin stops the cycle" {
 
 type Wait = Int where 0 <= it <= 400
 
+type Working = Condition where it is not :dead
+
 type Action =
   | reload(List<(Grams, Absorbency)>)
   | start(Program, DetergentMl)
@@ -411,9 +417,10 @@ type Action =
   | wait_for_stage(Stage)
   | cancel
   | cut_power(Wait)
-  | set_condition(Part, Condition)
+  | release(Wait)  // So long into a power cut.
+  | kill(Part)
+  | set_working(Part, Working)
   | pull_door
-  | pull_cord(Wait)  // So long into a power cut.
 
 // Ticks once, and checks the rules against what a bystander could see and measure.
 fn Washer.tick_watched(edit self) {
@@ -453,10 +460,31 @@ fn Washer.tick_watched(edit self) {
   }
 }
 
-// Cuts the power and tries the cord after so many seconds. Returns the run if that ended one.
-fn Washer.pull_cord_after(edit self, seconds: Wait) -> Run? {
-  @set_power(false)
+fn Washer.watch_for(edit self, seconds: Wait) {
   for _ in 0..seconds { @tick_watched() }
+}
+
+// The cycle may end first.
+fn Washer.watch_until(edit self, stage: Stage) {
+  while @run is not none and @cycle().schedule.stage != stage { @tick_watched() }
+}
+
+fn Washer.reload(edit self, garments: [(Grams, Absorbency)]) {
+  @open_door()
+  @unload()
+  for (grams, absorbency) in garments { @load(Garment { name: "thing", grams, absorbency }) }
+}
+
+fn Washer.cut_power(edit self, seconds: Wait) {
+  @set_power(false)
+  @watch_for(seconds)
+  @set_power(true)
+}
+
+// Cuts the power and tries a release after so many seconds. Returns the run if that ended one.
+fn Washer.release_after_cut(edit self, seconds: Wait) -> Run? {
+  @set_power(false)
+  @watch_for(seconds)
   before = copy self
   is_safe = before.hardware.rpm == 0 and before.hardware.tub.level_ml <= 4_000
   receipt = @release() catch _ {
@@ -472,31 +500,22 @@ fn Washer.pull_cord_after(edit self, seconds: Wait) -> Run? {
   receipt
 }
 
-fn Washer.act(edit self, action: Action) {
+// Returns the run if a release ended it.
+fn Washer.act(edit self, action: Action) -> Run? {
   match action {
-    :reload(garments) => {
-      @open_door()
-      @unload()
-      for (grams, absorbency) in garments { @load(Garment { name: "thing", grams, absorbency }) }
-    }
-    :start(program, detergent_ml) => {
-      @close_door()
-      _ = @start(Order { roommate: "ann", program, detergent_ml })
-    }
-    :wait(seconds) => for _ in 0..seconds { @tick_watched() }
-    :wait_for_stage(stage) => while @run is not none and @cycle().schedule.stage != stage {
-      @tick_watched()
-    }
+    :reload(garments) => @reload(garments)
+    :start(program, detergent_ml) => @start_cycle(program, detergent_ml)
+    :wait(seconds) => @watch_for(seconds)
+    :wait_for_stage(stage) => @watch_until(stage)
     :cancel => @cancel()
-    :cut_power(seconds) => {
-      @set_power(false)
-      for _ in 0..seconds { @tick_watched() }
-      @set_power(true)
-    }
-    :set_condition(part, condition) => @set_condition(part, condition)
+    :cut_power(seconds) => @cut_power(seconds)
+    :release(seconds) => return @release_after_cut(seconds)
+    :kill(part) => @set_condition(part, :dead)
+    :set_working(part, condition) => @set_condition(part, condition)
     :pull_door => @open_door()
-    :pull_cord(seconds) => _ = @pull_cord_after(seconds)
   }
+
+  none
 }
 
 test "whatever the roommates do, the machine stays safe, and they get their laundry back" (
@@ -506,13 +525,13 @@ test "whatever the roommates do, the machine stays safe, and they get their laun
   set_time_limit(120s)
   var washer = started(program, [(3, 400, 300), (1, 900, 20)], detergent_ml: 40)
   for action in actions {
-    washer.act(action) catch _ {}
+    _ = washer.act(action) catch _ { none }
   }
 
   while washer.run is not none { washer.tick_watched() }
 
   washer.set_condition(:pump, :ok)
-  washer.act(:start(:spin, 0))
+  washer.start_cycle(:spin)
   while washer.run is not none { washer.tick_watched() }
   washer.open_door()
   expect washer.charged == washer.meters()
@@ -530,26 +549,26 @@ test "whenever a part dies and is mended, no job is given up while its part is w
   )
   var washer = started(if part is :heater { :quick } else { :rinse }, [(12, 625, 400)])
   washer.run_until(stage)
-  washer.act(:wait(each(0, 50, 110)))
+  washer.watch_for(each(0, 50, 110))
   washer.set_condition(part, :dead)
   if each(false, true) { washer.cancel() }
-  washer.act(:wait(each(30, 95, 400)))
+  washer.watch_for(each(30, 95, 400))
   washer.set_condition(part, each(:ok, :weak))
   while washer.run is not none { washer.tick_watched() }
 
   // The next cycle starts with whatever water that one left.
   for worn in Part.all { washer.set_condition(worn, :weak) }
-  washer.act(:start(:rinse, 0))
-  washer.act(:wait_for_stage(:rinse))
+  washer.start_cycle(:rinse)
+  washer.watch_until(:rinse)
 }
 
 // ## What earlier cycles leave behind
 
 type Twelfth = Int where 1 <= it <= 1_000
-type Mishap = cancel | cut_power(Wait) | pull_cord(Wait) | kill(Part)
+type Interruption = Action where it is :cancel | :cut_power(_) | :release(_) | :kill(_)
 
-// A mishap, so many seconds after a stage begins.
-type Trouble = (Stage, Wait, Mishap)
+// It comes so many seconds after the stage begins.
+type Trouble = (Stage, Wait, Interruption)
 
 // A cycle, perhaps with twelve more garments.
 type EarlierCycle {
@@ -560,11 +579,11 @@ type EarlierCycle {
   trouble: Trouble?,
 }
 
-type History = List<EarlierCycle> where 1 <= it.size <= 3
+type EarlierCycles = List<EarlierCycle> where 1 <= it.size <= 3
 
 // Runs the cycle to its end, which may come before the trouble does.
 fn Washer.finish_despite(edit self, trouble: Trouble?) -> Run {
-  (stage, seconds, mishap) = trouble else return @finish()
+  (stage, seconds, action) = trouble else return @finish()
   while @cycle().schedule.stage != stage {
     if @tick() is some(receipt) { return receipt }
   }
@@ -573,20 +592,13 @@ fn Washer.finish_despite(edit self, trouble: Trouble?) -> Run {
     if @tick() is some(receipt) { return receipt }
   }
 
-  match mishap {
-    :cancel => @cancel()
-    :cut_power(length) => @act(:cut_power(length))
-    :pull_cord(length) => if @pull_cord_after(length) is some(receipt) { return receipt }
-    :kill(part) => @set_condition(part, :dead)
-  }
-
-  @finish()
+  @act(action) else @finish()
 }
 
 // The washer is left idle, with its parts mended.
-fn washer_after(history: History) -> Washer {
+fn washer_after(earlier_cycles: EarlierCycles) -> Washer {
   var washer = Washer.new()
-  for earlier in history {
+  for earlier in earlier_cycles {
     if washer.hardware.door is not :locked {
       washer.open_door()
       if earlier.unloads_first { washer.unload() }
@@ -597,7 +609,7 @@ fn washer_after(history: History) -> Washer {
       }
     }
 
-    washer.act(:start(earlier.program, earlier.detergent_ml))
+    washer.start_cycle(earlier.program, earlier.detergent_ml)
     _ = washer.finish_despite(earlier.trouble)
     for part in Part.all { washer.set_condition(part, :ok) }
   }
@@ -613,16 +625,16 @@ fn Washer.piles(self) -> List<Pile> {
 type EarlySecond = Int where 0 <= it < 100
 
 test "whatever came before, a load is sensed as it would be if it were dry" (
-  history: History,
+  earlier_cycles: EarlierCycles,
   program: Program,
   cut_at: EarlySecond,
 ) {
   set_time_limit(120s)
-  var washer = washer_after(history)
+  var washer = washer_after(earlier_cycles)
   dry = receipt_for(program, washer.piles())
-  washer.act(:start(program, 0))
-  washer.act(:wait(cut_at))
-  washer.act(:cut_power(5))
+  washer.start_cycle(program)
+  washer.watch_for(cut_at)
+  washer.cut_power(5)
   wet = washer.finish()
 
   expect wet.cycle.load_grams == dry.cycle.load_grams
@@ -637,11 +649,11 @@ fn flooded() -> Washer {
   var washer = started(:rinse, [(100, 120, 400)])
   _ = washer.finish()
   while washer.hardware.tub.soaked_ml < 48_000 {
-    washer.act(:start(:rinse, 0))
+    washer.start_cycle(:rinse)
     _ = washer.finish()
   }
 
-  washer.act(:start(:spin, 0))
+  washer.start_cycle(:spin)
   _ = washer.finish_despite((:spin, 0, :kill(:pump)))
   washer.set_condition(:pump, :ok)
   washer
@@ -650,7 +662,7 @@ fn flooded() -> Washer {
 test "a cycle that's canceled at once has time to drain the fullest tub" {
   var washer = flooded()
   expect washer.hardware.tub.level_ml == 36_000
-  washer.act(:start(each(Program.cotton, :spin), 0))
+  washer.start_cycle(each(Program.cotton, :spin))
   washer.cancel()
   expect washer.finish().reasons() == [:stopped_early]
   expect washer.hardware.door is :closed
@@ -667,15 +679,15 @@ fn Run.blames(self, part: Part) -> Bool {
 }
 
 test "whatever came before, a part that's sound throughout a cycle is never blamed" (
-  history: History,
+  earlier_cycles: EarlierCycles,
   program: Program,
   weakened: Part?,
   trouble: Trouble?,
 ) {
   set_time_limit(120s)
-  var washer = washer_after(history)
+  var washer = washer_after(earlier_cycles)
   if weakened is some(part) { washer.set_condition(part, :weak) }
-  washer.act(:start(program, 0))
+  washer.start_cycle(program)
   receipt = washer.finish_despite(trouble)
   for part in Part.all {
     is_killed = trouble is some((_, _, :kill(killed))) and killed == part
@@ -683,7 +695,7 @@ test "whatever came before, a part that's sound throughout a cycle is never blam
   }
 }
 
-// Drawn histories seldom leave much water standing, so this tries every way to.
+// Drawn cycles seldom leave much water standing, so this tries every way to.
 test "wherever the pump died, the next cycle allows for the water, and senses the same load" {
   set_time_limit(120s)
   pile: Pile = each((0, 1, 0), (20, 200, 200), (20, 375, 400))
@@ -696,7 +708,7 @@ test "wherever the pump died, the next cycle allows for the water, and senses th
   washer.set_condition(:pump, :ok)
 
   program = each(Program.all)
-  washer.act(:start(program, 0))
+  washer.start_cycle(program)
   receipt = washer.finish()
   expect Part.all.all(part => not receipt.blames(part))
 
@@ -712,7 +724,7 @@ test "after a release, the next cycle allows for the water, and senses the load 
   var washer = started(:quick, [(20, 200, 200)], detergent_ml: 40)
   washer.run_until(stage)
   washer.run_for(seconds)
-  expect washer.pull_cord_after(140) is not none
+  expect washer.release_after_cut(140) is not none
 
   // Ten seconds in, all the water is still in the laundry.
   expect (washer.hardware.tub.level_ml == 0) == (seconds == 10)
@@ -724,7 +736,7 @@ test "after a release, the next cycle allows for the water, and senses the load 
   }
 
   program = each(Program.all)
-  washer.act(:start(program, 0))
+  washer.start_cycle(program)
   receipt = washer.finish()
   expect Part.all.all(part => not receipt.blames(part))
 
@@ -737,7 +749,7 @@ test "wet laundry in an empty tub is quoted the same time as dry" {
   program = each(Program.all)
   var washer = started(:cotton, [(20, 375, 400)])
   _ = washer.finish_despite((:wash, 0, :cancel))
-  washer.act(:start(program, 0))
+  washer.start_cycle(program)
   expect washer.cycle().schedule.quoted == started(program, []).cycle().schedule.quoted
 }
 
@@ -747,7 +759,7 @@ test "the time for standing water doesn't hide a weak part" {
   _ = washer.finish_despite((:rinse, 0, :kill(:pump)))
   washer.set_condition(:pump, :ok)
   washer.set_condition(part, :weak)
-  washer.act(:start(program, 0))
+  washer.start_cycle(program)
   expect washer.finish().blames(part)
 }
 
@@ -763,27 +775,27 @@ fn Washer.time_heating(edit self) -> Int {
 }
 
 test "whatever came before, heating lasts as long as for the same load on a new washer" (
-  history: History,
+  earlier_cycles: EarlierCycles,
   program: Program,
   stage: Stage,
 ) {
   set_time_limit(120s)
-  var washer = washer_after(history)
+  var washer = washer_after(earlier_cycles)
 
-  // Drawn histories seldom leave much water standing.
-  washer.act(:start(:rinse, 0))
+  // Drawn cycles seldom leave much water standing.
+  washer.start_cycle(:rinse)
   _ = washer.finish_despite((stage, 0, :kill(:pump)))
   washer.set_condition(:pump, :ok)
 
   var first = started(program, washer.piles())
-  washer.act(:start(program, 0))
+  washer.start_cycle(program)
   expect washer.time_heating() == first.time_heating()
 }
 
 // Runs the cycle on a fresh load, and compares it with the same on a new washer.
 fn Washer.check_fresh_load(edit self, program: Program, detergent_ml: DetergentMl) {
-  @act(:reload(List.filled(10, (400, 200))))
-  @act(:start(program, detergent_ml))
+  @reload(List.filled(10, (400, 200)))
+  @start_cycle(program, detergent_ml)
   receipt = @finish()
   first = receipt_for(program, @piles(), detergent_ml)
   expect receipt.cycle.extra_rinses == first.cycle.extra_rinses
@@ -791,28 +803,28 @@ fn Washer.check_fresh_load(edit self, program: Program, detergent_ml: DetergentM
 }
 
 test "once the laundry is unloaded, a cycle rinses and uses water as on a new washer" (
-  history: History,
+  earlier_cycles: EarlierCycles,
   program: Program,
   detergent_ml: DetergentMl,
 ) {
   set_time_limit(120s)
-  var washer = washer_after(history)
+  var washer = washer_after(earlier_cycles)
   if washer.hardware.door is :locked {
-    washer.act(:start(:spin, 0))
+    washer.start_cycle(:spin)
     _ = washer.finish()
   }
 
   washer.check_fresh_load(program, detergent_ml)
 }
 
-// Drawn histories seldom leave water standing behind a door that opens, so this tries each way to.
+// Drawn cycles seldom leave water standing behind a door that opens, so this tries each way to.
 test "however water was left standing, a fresh load rinses and uses water as on a new washer" {
   set_time_limit(120s)
   trouble: Trouble = each(
-    (:sense, 41, :pull_cord(140)),
-    (:sense, 60, :pull_cord(140)),
-    (:drain, 15, :pull_cord(140)),
-    (:spin, 20, :pull_cord(140)),
+    (:sense, 41, :release(140)),
+    (:sense, 60, :release(140)),
+    (:drain, 15, :release(140)),
+    (:spin, 20, :release(140)),
     (:spin, 30, :kill(:pump)),
   )
   var washer = started(:quick, [(20, 200, 200)], detergent_ml: 500)
@@ -836,7 +848,7 @@ test "detergent that was saved in a dry tub isn't rinsed out at the next roommat
       + "oQeB9glgAcAruxqMCAIAg8sRXsdE+MCbUcCbUcCbUQEZ5AE="
   )
   expect washer.hardware.tub.soap_microliters == 500_000
-  washer.act(:start(:quick, 0))
+  washer.start_cycle(:quick)
   expect washer.finish().cycle.extra_rinses == 0
 }
 
@@ -878,7 +890,7 @@ test "a washer that was saved while hot starts its next cycle cold" {
       + "wJtRABloEA=="
   )
   expect washer.sensors().millicelsius == 15_000
-  washer.act(:start(:delicate, 0))
+  washer.start_cycle(:delicate)
   expect washer.hardware.tub.millicelsius() == 15_000
   washer.run_until(:wash)
   expect washer.hardware.tub.millicelsius() / 1_000 == 30
