@@ -44,7 +44,7 @@ test "a load that holds exactly 30 liters can be washed twice" {
   }
 }
 
-test "a mended pump and a sound heater aren't blamed for the water that was left standing" {
+test "sound parts aren't blamed in a cycle that starts with 27 liters standing" {
   var state = loaded_with(100, "t 75 400")
   send_all(edit state, ["PART pump dead"])
   expect run_cycle(edit state, "ann rinse 0").fault == "drain_failed"

@@ -1,6 +1,5 @@
 // These tests break each rule in `State.rules` on purpose, which the commands never do.
-import bytes
-import codec
+import ./washer { read_saved }
 
 // Returns whether the rules allow this edit, when Bo has had a turn and Ann's is running.
 fn is_allowed(make_edit: fn(edit State)) -> Bool {
@@ -60,13 +59,13 @@ test "a receipt can't be changed" {
 
 // This lost power 200 seconds into `spin`, and has waited for 500.
 fn saved_in_a_cut() -> State {
-  saved = codec.from_base64(
+  saved = read_saved(
     "hQdk/pw6qTKuRrKFyATYXbtjjHc2nYIraunGABl8tQGDIltPW1uFQ2FubsAN0QAAicYjzivdLJtS6mUIgeLT"
       + "zt4r5AAYyBl4BYKWJ9hpAACIEwV3Eg0Tliexe6qNTs86/hnkAcBxCmLADdHAtuEAhA8qT1vQhlq/GUAfwA3R"
       + "gg8qJUEAAAAZvAJkwOE9AMDBRhmGAhgewELbAeAAAYIraunGAACJlCmoL/FGXXDclg3qDvMY/G/8AIaFGw8q"
       + "sFxsbViMP7sAAAAAAACB9glgAMCFjhl8tQCDyxFex0T4wJtRwJtRwJtRARm8Ag=="
-  ) else panic("it's base64")
-  var state = State { washer: bytes.try_decode<Washer>(saved) else panic("it didn't open") }
+  )
+  var state = State { washer: saved }
   state.tabs.insert("ann", Tab {})
   state
 }

@@ -51,6 +51,18 @@ fn Run.delay(self, reason: Reason) -> Int { @cycle.schedule.delay(reason) }
 
 fn Run.reasons(self) -> List<Reason> { Reason.all.filter(reason => @delay(reason) != 0) }
 
+fn Run.blames(self, part: Part) -> Bool {
+  (reason, fault) = match part {
+    :inlet => (Reason.slow_fill, cycle.Fault.fill_failed)
+    :pump => (Reason.slow_drain, cycle.Fault.drain_failed)
+    :heater => (Reason.slow_heat, cycle.Fault.heat_failed)
+  }
+
+  @delay(reason) != 0 or @cycle.outcome == :faulted(fault)
+}
+
+fn Run.blames_any_part(self) -> Bool { Part.all.any(part => @blames(part)) }
+
 test "an average load finishes when it was quoted to, behind a door that stays locked till then" {
   var washer = started(each(Program.all), [average_load])
   quoted = washer.cycle().schedule.quoted
@@ -261,7 +273,7 @@ test "a pump that dies during the spin isn't reported as a finished wash" {
   expect washer.hardware.door is :locked
 }
 
-test "a weak inlet gets more time after water was left standing" {
+test "a weak inlet gets more time once the standing water is pumped out" {
   var washer = started(:quick, [(100, 75, 400)])
   washer.run_until(:spin)
   washer.run_for(110)
@@ -303,8 +315,7 @@ test "a sound machine never blames a part, whatever dry laundry it's given" (
   loop {
     if washer.now == cancel_at { washer.cancel() }
     receipt = washer.tick() else continue
-    expect receipt.reasons().all(reason => reason is not :slow_fill | :slow_heat | :slow_drain)
-    expect receipt.cycle.outcome is not :faulted(:fill_failed | :heat_failed | :drain_failed)
+    expect not receipt.blames_any_part()
     break
   }
 }
@@ -621,6 +632,15 @@ fn Washer.piles(self) -> List<Pile> {
   @hardware.laundry.items.map(item => (1, item.garment.grams, item.garment.absorbency))
 }
 
+// Compares a cycle that has just ended with the same program on the same load, dry in a new washer.
+fn Washer.check_sensed_as_dry(self, receipt: Run) {
+  dry = receipt_for(receipt.order.program, @piles())
+  expect receipt.cycle.load_grams == dry.cycle.load_grams
+  expect receipt.delay(:load_size) == dry.delay(:load_size)
+  expect (receipt.cycle.outcome is :faulted(:overloaded))
+    == (dry.cycle.outcome is :faulted(:overloaded))
+}
+
 // No cycle is over this soon.
 type EarlySecond = Int where 0 <= it < 100
 
@@ -631,16 +651,11 @@ test "whatever came before, a load is sensed as it would be if it were dry" (
 ) {
   set_time_limit(120s)
   var washer = washer_after(earlier_cycles)
-  dry = receipt_for(program, washer.piles())
   washer.start_cycle(program)
   washer.watch_for(cut_at)
   washer.cut_power(5)
-  wet = washer.finish()
-
-  expect wet.cycle.load_grams == dry.cycle.load_grams
-  expect wet.delay(:load_size) == dry.delay(:load_size)
-  expect (wet.cycle.outcome is :faulted(:overloaded))
-    == (dry.cycle.outcome is :faulted(:overloaded))
+  receipt = washer.finish()
+  washer.check_sensed_as_dry(receipt)
 }
 
 // Each start of an overloaded load wets it a little more, until it holds 48 liters. A spin then
@@ -668,16 +683,6 @@ test "a cycle that's canceled at once has time to drain the fullest tub" {
   expect washer.hardware.door is :closed
 }
 
-fn Run.blames(self, part: Part) -> Bool {
-  (reason, fault) = match part {
-    :inlet => (Reason.slow_fill, cycle.Fault.fill_failed)
-    :pump => (Reason.slow_drain, cycle.Fault.drain_failed)
-    :heater => (Reason.slow_heat, cycle.Fault.heat_failed)
-  }
-
-  @delay(reason) != 0 or @cycle.outcome == :faulted(fault)
-}
-
 test "whatever came before, a part that's sound throughout a cycle is never blamed" (
   earlier_cycles: EarlierCycles,
   program: Program,
@@ -696,7 +701,7 @@ test "whatever came before, a part that's sound throughout a cycle is never blam
 }
 
 // Drawn cycles seldom leave much water standing, so this tries every way to.
-test "wherever the pump died, the next cycle allows for the water, and senses the same load" {
+test "wherever the pump died, the next cycle drains the water on time, and senses the same load" {
   set_time_limit(120s)
   pile: Pile = each((0, 1, 0), (20, 200, 200), (20, 375, 400))
   var washer = started(:quick, [pile])
@@ -707,18 +712,14 @@ test "wherever the pump died, the next cycle allows for the water, and senses th
   _ = washer.finish()
   washer.set_condition(:pump, :ok)
 
-  program = each(Program.all)
-  washer.start_cycle(program)
+  washer.start_cycle(each(Program.all))
   receipt = washer.finish()
-  expect Part.all.all(part => not receipt.blames(part))
-
-  dry = receipt_for(program, [pile])
-  expect receipt.cycle.load_grams == dry.cycle.load_grams
-  expect receipt.delay(:load_size) == dry.delay(:load_size)
+  expect not receipt.blames_any_part()
+  washer.check_sensed_as_dry(receipt)
 }
 
-// A release is the usual way for a different load to meet water that was left standing.
-test "after a release, the next cycle allows for the water, and senses the load that's there now" {
+// A release is the usual way for a different load to go in while water is standing.
+test "after a release, the next cycle drains the water on time, and senses the load it has now" {
   set_time_limit(120s)
   (stage, seconds) = each((Stage.sense, 10), (:sense, 60), (:drain, 15), (:spin, 20))
   var washer = started(:quick, [(20, 200, 200)], detergent_ml: 40)
@@ -735,14 +736,10 @@ test "after a release, the next cycle allows for the water, and senses the load 
     washer.load(Garment { name: "thing", grams: 550, absorbency: 400 })
   }
 
-  program = each(Program.all)
-  washer.start_cycle(program)
+  washer.start_cycle(each(Program.all))
   receipt = washer.finish()
-  expect Part.all.all(part => not receipt.blames(part))
-
-  dry = receipt_for(program, washer.piles())
-  expect receipt.cycle.load_grams == dry.cycle.load_grams
-  expect receipt.delay(:load_size) == dry.delay(:load_size)
+  expect not receipt.blames_any_part()
+  washer.check_sensed_as_dry(receipt)
 }
 
 test "wet laundry in an empty tub is quoted the same time as dry" {
@@ -753,7 +750,7 @@ test "wet laundry in an empty tub is quoted the same time as dry" {
   expect washer.cycle().schedule.quoted == started(program, []).cycle().schedule.quoted
 }
 
-test "the time for standing water doesn't hide a weak part" {
+test "a weak part is still blamed in a cycle that starts with water standing" {
   (part, program) = each((Part.pump, Program.spin), (:heater, :quick))
   var washer = started(:rinse, [(20, 375, 400)])
   _ = washer.finish_despite((:rinse, 0, :kill(:pump)))
@@ -836,7 +833,7 @@ test "however water was left standing, a fresh load rinses and uses water as on 
 
 // ## Washers that an earlier build saved
 
-fn read_saved(base64: Str) -> Washer {
+pub fn read_saved(base64: Str) -> Washer {
   saved = codec.from_base64(base64) else panic("it's base64")
   bytes.try_decode<Washer>(saved) else panic("a saved washer didn't open")
 }
@@ -865,7 +862,7 @@ test "a cycle that was saved as it sensed wet laundry senses all of it" {
   expect receipt.cycle.load_grams == 1_000 and not receipt.blames(:heater)
 }
 
-test "a cycle that was saved with standing water, before that was pumped out, keeps its plan" {
+test "a cycle that was saved with standing water, before there was pump_out, keeps its plan" {
   // This has just started `hot` on 40 towels, with 19,920 ml standing.
   var washer = read_saved(
     "hgdkvGf+nDqpMq5GsoXIBNhdu2OMdzadgitq6cYAAAKDIltPW1uFQ2FubsAXWQAZlCWJxiPOK90sm1LqZQiB"
