@@ -247,7 +247,7 @@ pub fn Cycle.wait_for_power(edit self) {
 }
 
 // Ends it at once, without the last stage. So unlike a cancel, this always skips something.
-pub fn Cycle.abandon(edit self) {
+pub fn Cycle.release(edit self) {
   claim @follows_release_of(old self)
 
   if @outcome is :finished { @outcome = :canceled }

@@ -17,7 +17,7 @@ const max_roommates = 1_000
 pub data Tab { cycles: Int = 0, used: Usage = Usage {} }
 
 pub type State {
-  pub readonly washer: Washer = Washer.new(),  // Each change to it is followed by `tell`.
+  pub readonly washer: Washer = Washer.new(),  // Only `apply` changes it.
   pub readonly history: History = History.new(),
   pub readonly receipts: store.Table<Int, Run> = store.Table(max_rows: max_receipts),
   pub readonly tabs: store.Table<Name, Tab> = store.Table(max_rows: max_roommates),
@@ -186,26 +186,23 @@ pub fn State.start(edit self, take order: Order) -> Int {
     @tabs.insert(order.roommate, Tab {})
   }
 
-  before = Snapshot.of(@washer)
-  id = @washer.start(order)
-  @tell(before)
+  var id = 0
+  @operate(washer => { id = washer.start(order) })
   id
 }
 
-// Carries out one command that neither starts nor ends a cycle, and takes no time.
+// Carries out one command that doesn't end a cycle.
 pub inline fn State.operate(edit self, command: fn(edit Washer) fails Refusal) {
-  before = Snapshot.of(@washer)
-  command(edit @washer)
-  @tell(before)
+  @apply(washer => {
+    command(edit washer)
+    none
+  })
 }
 
 pub inline fn State.release(edit self) {
   claim if succeeds { @has_told_since(old self) and @has_receipts_of(old self) }
 
-  before = Snapshot.of(@washer)
-  ended = @washer.release()
-  @tell(before, ended)
-  if ended is some(receipt) { @file(receipt) }
+  @apply(washer => washer.release())
 }
 
 pub inline fn State.advance(edit self, seconds: Seconds) {
@@ -225,13 +222,19 @@ pub inline fn State.advance(edit self, seconds: Seconds) {
 inline fn State.tick(edit self) {
   claim @has_told_since(old self) and @has_receipts_of(old self)
 
+  @apply(washer => washer.tick())
+}
+
+// Takes one step, which is a command or a second, and tells what it changed. The step returns the
+// receipt of any cycle that it ended, and that's filed.
+inline fn State.apply<E>(edit self, step: fn(edit Washer) -> Run? fails E) {
   before = Snapshot.of(@washer)
-  ended = @washer.tick()
+  ended = step(edit @washer)
   @tell(before, ended)
   if ended is some(receipt) { @file(receipt) }
 }
 
-fn State.tell(edit self, before: Snapshot, ended: Run? = none) {
+fn State.tell(edit self, before: Snapshot, ended: Run?) {
   claim @history.continues(old @history)
   claim every after: Int, tally: Tally, id: Int {
     if @history.reaches(after) and after <= old @history.last_id {

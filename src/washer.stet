@@ -228,37 +228,17 @@ pub fn Washer.release(edit self) -> Run? {
   claim @hardware.has_power == old @hardware.has_power
     and identical(@hardware.tub, old @hardware.tub)
 
-  // Whoever started the cycle gets its receipt, and pays for just what it used.
-  claim if succeeds {
-    if old @run is some(run) {
-      result is some(receipt)
-        and receipt.id == run.id
-        and receipt.order == run.order
-        and receipt.used == run.used
-        and receipt.cycle.follows_release_of(run.cycle)
-        and @charged == old @charged.plus(run.used)
-    } else {
-      result is none
-    }
-  }
-
-  // It ends now, which is the time that was quoted plus the listed delays.
-  claim if succeeds and result is some(receipt) and old @run is some(run) {
-    receipt.cycle.schedule.remaining() == 0
-      and receipt.started_at == run.started_at
-      and receipt.cycle.schedule.quoted == run.cycle.schedule.quoted
-      and @now
-        == receipt.started_at
-          + receipt.cycle.schedule.quoted
-          + receipt.cycle.schedule.delays.values().sum()
+  // A cycle that was running ends now, as it stood.
+  claim if succeeds { @has_settled(old self, result) }
+  claim if succeeds and old @run is some(run) {
+    result is some(receipt)
+      and receipt.used == run.used
+      and receipt.cycle.follows_release_of(run.cycle)
   }
 
   @hardware.release_door()
-  var receipt = try @run.take()
-  receipt.cycle.abandon()
-  @waited = 0
-  @charged = @charged.plus(receipt.used)
-  receipt
+  if edit @run is some(run) { run.cycle.release() }
+  settle(edit @run, edit @charged, edit @waited)
 }
 
 // Lets one second pass, and returns the run if that ended it.
@@ -266,13 +246,7 @@ pub fn Washer.tick(edit self) -> Run? {
   // A step that panicked or hung would do so again each time, with the door still locked.
   claim never panics except [counters.are_full]
   claim terminates
-
-  // Nothing is charged without a receipt, and the receipt goes to whoever started the cycle.
-  claim @charged
-    == if result is some(receipt) { old @charged.plus(receipt.used) } else { old @charged }
-  claim if result is some(receipt) {
-    @run is none and old @run is some(run) and receipt.id == run.id and receipt.order == run.order
-  }
+  claim @has_settled(old self, result)
 
   // Every second with power counts toward the cycle's limit.
   claim if old @run is some(before) {
@@ -280,15 +254,6 @@ pub fn Washer.tick(edit self) -> Run? {
       and after.cycle.powered_seconds
         == before.cycle.powered_seconds + if old @hardware.has_power { 1 } else { 0 }
       and after.cycle.schedule.quoted == before.cycle.schedule.quoted
-  }
-
-  // A cycle ends with no time remaining, at the time that was quoted plus the listed delays.
-  claim if result is some(receipt) {
-    receipt.cycle.schedule.remaining() == 0
-      and @now
-        == receipt.started_at
-          + receipt.cycle.schedule.quoted
-          + receipt.cycle.schedule.delays.values().sum()
   }
 
   // No delay moves and no fault is named without cause, and no such cause is ignored.
@@ -317,9 +282,34 @@ pub fn Washer.tick(edit self) -> Run? {
   }
 
   @hardware.unlock_door_if_safe()
-  receipt = try @run.take()
-  @charged = @charged.plus(receipt.used)
+  settle(edit @run, edit @charged, edit @waited)
+}
+
+// Every cycle ends here, however it ended. This takes the run, if there is one, charges it, and
+// returns it as a receipt. It's given fields, since Washer's claims don't hold until it's done.
+inline fn settle(edit run: Run?, edit charged: Usage, edit waited: Seconds) -> Run? {
+  receipt = try run.take()
+  charged = charged.plus(receipt.used)
+  waited = 0
   receipt
+}
+
+// What each method that may end a cycle claims. Nothing is charged without a receipt, which goes to
+// whoever started the cycle. That ends with no time remaining, at the time that was quoted plus the
+// listed delays.
+spec fn Washer.has_settled(self, before: Washer, ended: Run?) -> Bool {
+  receipt = ended else return @charged == before.charged
+  spec schedule = receipt.cycle.schedule
+  @run is none
+    and before.run is some(run)
+    and receipt.id == run.id
+    and receipt.order == run.order
+    and receipt.started_at == run.started_at
+    and schedule.quoted == run.cycle.schedule.quoted
+    and @charged.water_ml == before.charged.water_ml + receipt.used.water_ml
+    and @charged.energy_joules == before.charged.energy_joules + receipt.used.energy_joules
+    and schedule.remaining() == 0
+    and @now == receipt.started_at + schedule.quoted + schedule.delays.values().sum()
 }
 
 spec fn has_cause(before: Cycle, after: Cycle, has_power: Bool, sensors: Sensors) -> Bool {
