@@ -6,3 +6,4 @@ limits src/main.stet
   may read $BACKUP_SENT
   may edit $--data, data
   nobody may use saved_state.Tx.skip_proof
+  only src/saving may use saved_state.Database.change

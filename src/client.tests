@@ -12,7 +12,7 @@ import ./washer { Usage }
 // A refused request's draft is discarded, as it is in the store.
 pub fn send(edit state: State, line: Str) -> Text {
   var draft = copy state
-  reply = respond(edit draft, line) catch e { return "ERR {e.name}" }
+  reply = respond(edit draft, line) catch e { return e.reply() }
   state = draft
   reply
 }
@@ -20,7 +20,7 @@ pub fn send(edit state: State, line: Str) -> Text {
 fn respond(edit state: State, line: Str) -> Text {
   match protocol.parse(line) {
     :query(query) => queries.run(state, query)
-    :command(command) => commands.run(edit state, command, is_memory_short: false)
+    :command(command) => commands.run(edit state, command)
   }
 }
 

@@ -1,7 +1,6 @@
 // Moves the simulated clock along with the real one.
 import tasks
-import server/rules
-import ./state { database }
+import ./saving
 
 // Simulated seconds for each real one. At 0, only ADVANCE moves the clock.
 pub type Speed = Int where 0 <= it <= 3_600
@@ -17,7 +16,7 @@ pub fn run(speed: Speed) {
     now = Clock.monotonic()
     due = max(due + 1s, now)
     if tasks.sleep(due - now) is not :woke { return }
-    database.change(rules.no_caller(), (state, _) => state.advance(speed)) catch e {
+    saving.change(state => state.advance(speed)) catch e {
       if tasks.is_canceled() { return }
       if not is_stalled { Log.line("the clock is stopped until it can be saved: {e}") }
       is_stalled = true

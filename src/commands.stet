@@ -1,11 +1,10 @@
 // The requests that change something. Each edits a draft of the State, which is discarded if the
 // request is refused.
 import ./protocol { Command }
-import ./refusal { Refusal }
 import ./state { State }
 
 // Returns the reply.
-pub fn run(edit state: State, command: Command, is_memory_short: Bool) -> Text {
+pub fn run(edit state: State, command: Command) -> Text {
   match command {
     :open_door => state.operate(washer => washer.open_door())
     :close_door => state.operate(washer => washer.close_door())
@@ -16,11 +15,7 @@ pub fn run(edit state: State, command: Command, is_memory_short: Bool) -> Text {
     :set_power(is_on) => state.operate(washer => washer.set_power(is_on))
     :cancel => state.operate(washer => washer.cancel())
     :release => state.release()
-    :start(order) => {
-      id = state.start(order)  // Any other reason to refuse it comes first.
-      if is_memory_short { fail Refusal.not_saved }
-      return "OK {id}"
-    }
+    :start(order) => return "OK {state.start(order)}"
     :advance(seconds) => {
       state.advance(seconds)
       return "OK {state.washer.now}"

@@ -1,4 +1,4 @@
-// Why a request was refused. The client gets "ERR" and the case's name, and nothing has changed.
+// Why a request was refused. Nothing has changed.
 pub type Refusal =
   | unknown_command
   | bad_arguments  // There are too many or too few, or one is malformed or out of range.
@@ -13,4 +13,6 @@ pub type Refusal =
   | no_such_event
   | events_gone   // Some that were asked for have been dropped.
   | records_full  // There's no room to record another cycle, or another roommate.
-  | not_saved     // Memory is too short for another receipt.
+  | not_saved     // Memory is short, or the disk can't be written.
+
+pub fn Refusal.reply(self) -> Text { "ERR {@name}" }

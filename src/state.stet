@@ -124,12 +124,6 @@ pub fn time_can_pass(edit state: State, seconds: Seconds) {
 }
 
 pub State is saved_state.Stored {
-  // The store refuses to grow when memory is short, apart from a small reserve. That's for ending
-  // a cycle, and for the history, which has a limit of its own. So only a start goes without.
-  fn add_to_change(before: State, edit after: State, edit tx: saved_state.Tx) {
-    if after.washer.runs_started == before.washer.runs_started { tx.allow_when_full() }
-  }
-
   // This runs after every change, and nothing is saved if a rule is broken.
   fn rules(before: State, after: State, edit tx: saved_state.Tx) {
     receipts_are_fixed = after.receipts.all_old_rows(before.receipts, _ => false)

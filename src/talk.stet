@@ -2,20 +2,15 @@
 // only what's on disk.
 import error
 import net
-import server/config
 import server/listener
-import server/rules
 import ./commands
 import ./protocol
 import ./queries
 import ./refusal { Refusal }
+import ./saving
 import ./state { database }
 
 const max_line_size = 256
-
-// The store's reserve is small, and a start that drops as many events as it adds never meets its
-// limit. So starts are refused well before that, with room for a whole history to spare.
-const spare_bytes = 2 << 20
 
 // A shutdown doesn't interrupt a wait, so a wait looks for one this often.
 const shutdown_check_interval = 200ms
@@ -33,12 +28,12 @@ pub fn handle_connection(edit connection: listener.Connection) {
     reply = respond(edit connection, line) catch e {
       match e {
         // The client may be speaking another protocol, so its later lines mustn't run as commands.
-        Refusal(:unknown_command) => return connection.send("ERR unknown_command\n")
-        Refusal(reason) => "ERR {reason.name}"
+        Refusal(:unknown_command) => return connection.send("{Refusal.unknown_command.reply()}\n")
+        Refusal(reason) => reason.reply()
         listener.EndReason(reason) => fail reason
         error.Error(failure) => {
           Log.line("can't save a change: {failure}")
-          if failure.had_no_effect() { "ERR not_saved" } else { "ERR maybe_saved" }
+          if failure.had_no_effect() { Refusal.not_saved.reply() } else { "ERR maybe_saved" }
         }
       }
     }
@@ -53,13 +48,7 @@ fn respond(edit connection: listener.Connection, line: [u8]) -> Text {
       if query is :events(after, wait) { wait_for_event(edit connection, after, wait) }
       queries.run(database.state(), query)
     }
-    :command(command) => {
-      is_memory_short = not config.has_memory_for_growth(spare_bytes)
-      database.change(
-        rules.no_caller(),
-        (state, _) => commands.run(edit state, command, is_memory_short),
-      )
-    }
+    :command(command) => saving.change(state => commands.run(edit state, command))
   }
 }
 
