@@ -1,19 +1,18 @@
 # Shared house washing machine
 
-A simulated washer, served over TCP, for an app that shares one to test against. It infers its load
-from the water that the laundry soaks up, retumbles lopsided loads, and adds rinses for suds. It
-reports when it will finish and why that moved, and the water and energy that each roommate used. It
-leaves prices to the app. It also keeps a history, which an app can catch up on and wait for.
+This is a simulated washing machine that you talk to over TCP. It's for roommates who are building an
+app to share a washer and split its costs, and who need a machine to test that app against.
 
-## Running it
+You load made-up garments and choose a program. The washer infers its load from the water that the
+laundry soaks up, retumbles lopsided loads, and adds rinses for suds. It reports when it will finish
+and why that moved, and the water and energy that each roommate used. It leaves prices to the app. It
+also keeps a history, which an app can catch up on and wait for.
+
+## Your first wash
+Build the server and start it, from the top of this project:
 
     stet build
     tmp/main --listen 127.0.0.1:7411 --speed 0
-
-`--speed` is the number of simulated seconds in a real one, from 0 to 3600. It's 1 by default, and at
-0 only `ADVANCE` moves the clock. The washer is saved in the folder `data`, or the one that `--data`
-names. There's no sign-in, so any caller can run a cycle under any roommate's name, or break the
-machine. Only listen where you trust every caller.
 
 In another bash shell, wash a lopsided load with too much soap:
 
@@ -22,12 +21,33 @@ In another bash shell, wash a lopsided load with too much soap:
       'START ann cotton 250' OPEN 'ADVANCE 7200' 'RECEIPT 1' >&3
     head -n 8 <&3
 
-The `OPEN` gets `ERR door_locked`, and the last reply is this, on one line:
+That loads three garments, shuts the door, and starts a cotton wash for Ann with 250 ml of detergent.
+It then tries the door, lets two hours pass, and asks for the receipt. A new washer gives these replies,
+though the last is all on one line:
 
+    OK
+    OK
+    OK
+    OK
+    OK 1
+    ERR door_locked
+    OK 7200
     OK {"id":1,"roommate":"ann","program":"cotton","state":"finished","stage":null,"fault":null,
     "started_at":0,"quoted_finish_at":4375,"finish_at":4227,"remaining_seconds":0,
     "delays":{"load_size":-517,"extra_rinse":294,"retumble":75},"sensed_load_grams":1575,
     "extra_rinses":1,"retumbles":1,"spin_rpm":1400,"used":{"water_ml":50800,"energy_joules":1517022}}
+
+The wash was quoted 4,375 seconds and took 4,227. The light load saved 517, the suds cost an extra
+rinse, and the lopsided laundry was retumbled once. Ann used 50.8 liters and about 1.5 megajoules.
+
+Press Ctrl-C to stop the server. It saves the washer in the folder `data`, or the one that `--data`
+names, so remove that folder to begin again with a new washer.
+
+`--speed` is the number of simulated seconds in a real one, from 0 to 3600. It's 1 by default, and at
+0 only `ADVANCE` moves the clock.
+
+There's no sign-in, so any caller can run a cycle under any roommate's name, or break the machine. Only
+listen where you trust every caller.
 
 ## The protocol
 A request is one line of words, of up to 256 bytes. Its reply is one line: `OK`, perhaps with a number
@@ -87,13 +107,16 @@ them like this:
    `last_event`, which may be more than a page ahead.
 3. Repeat step 2, even if the list was empty. After being offline, carry on from the same `after`.
 
-For the example above, one turn of that is:
+Your first wash made 30 events. To see one turn of that loop, open the door and ask what's new:
 
-    EVENTS 30 60
+    printf '%s\n' OPEN 'EVENTS 30 60' >&3
+    head -n 2 <&3
+
+The second reply is again on one line. Had the door stayed shut, it would have waited.
+
+    OK
     OK {"events":[{"id":31,"at":7200,"kind":"door","meters":{"water_ml":50800,
     "energy_joules":1517022},"door":"open"}],"last_event":31}
-
-which is sent when someone opens the door.
 
 A wait ends as soon as its caller sends anything more on that connection, even part of a line. It replies
 with whatever events there are, perhaps none, and the later requests then run in order. Closing only the
@@ -195,16 +218,8 @@ limit during a cycle. Connections use it too: with 32 MB that's full of receipts
 fit, but with 400 a cycle's end gets `not_saved` until some of them leave.
 
 ## What's proved
-These hold for the simulated machine, whatever is done to it. They share three gaps, which are only
-tested:
-- **The replies.** It's proved that a cycle's reply has the right roommate, quote, finish time, time
-  remaining, delays, sensed load and usage. The rest of what a caller is told isn't, including a
-  cycle's `state` and `fault`, the door and sensors in `STATUS`, `TOTALS` and `EVENTS`.
-- **The washing itself.** The proofs cover what a cycle decides and what it lists. They don't show that
-  it goes through the stages above, or that a spin really spins and a rinse really rinses.
-- **The numbers that it works from.** The proofs take as given the tables of programs and speeds, the
-  water levels, each stage's planned time and the physics. That includes the sensors, what each part
-  draws, how much water a garment holds, and how the imbalance is worked out.
+The compiler proves these rules for the simulated machine, whatever is done to it. The next section
+lists what the proofs leave out.
 
 **The door** is locked whenever the drum is turning or the water is above the sill, with or without
 power, and for as long as a cycle runs. Every cycle that isn't released and doesn't end in
@@ -226,8 +241,7 @@ with no time remaining, and at exactly the quoted time plus the listed delays.
 
 **Letting time pass** never panics or hangs, and a cycle's receipt can always be filed if memory and
 disk allow. That's proved until a number grows too large to count, such as the clock at 10^18 seconds
-or the water meter at a billion liters. That a million cycles stay under those limits, which are in
-src/counters.stet, is only worked out by hand.
+or the water meter at a billion liters.
 
 **The sensed load** is half the weight of the water that the garments can hold, however wet they
 were at the start, and the cycle is fitted to that. Every program but `spin` begins by sensing, after
@@ -259,9 +273,6 @@ filling, heating or draining, and it's late if its time is up and it isn't done.
   or `unbalanced`, as described above. Suds get an extra rinse or a fault, and a late job gets more
   time or its fault.
 
-The sizes of the other delays are only tested. So is that a late job means a damaged part, and that a
-job isn't given up while its part is working and its stage has time.
-
 **The meters** equal what's on the receipts plus what the running cycle has used. Every cycle that
 has ended has one receipt, which names the roommate who started it and is never altered. Each
 roommate's water, energy and count of cycles are the sums of their receipts. The water meter equals
@@ -273,35 +284,62 @@ reason, except while it's waiting for power. Those events are saved together wit
 The newest 10,000 events are kept, with no gaps. None is altered, and no id is used twice.
 
 Those sums include events that have since been dropped. They leave out a cycle that was already running
-when the washer first got a history. They also suppose that no one command or step of the clock makes
-over 10,000 events, which is only worked out by hand. The other kinds of event, the other fields (`at`
-and `finish_at` among them) and the events' order are only tested, against an app that polls `STATUS`
-every second.
+when the washer first got a history, and suppose that no one command or step of the clock makes over
+10,000 events.
+
+**A cycle's reply** has the right roommate, quote, finish time, time remaining, delays, sensed load and
+usage.
 
 The proofs about receipts, totals and the history cover every command and the running clock, starting
-from a new data folder. They assume that what's saved is read back unchanged.
+from a new data folder. They assume that what's saved is read back unchanged. The server also checks,
+before it saves each change, that a receipt is never altered, that all that's charged is on a receipt,
+and that each roommate's totals move with their receipts.
 
-**Also checked before each change is saved:** a receipt is never altered, all that's charged is on a
-receipt, and each roommate's totals move with their receipts.
-
-**Also only tested:**
-- Confirmed commands and events survive a crash, and no event is told before it's saved.
-- Sound parts are never blamed, whatever came before.
-- Once the laundry is unloaded, the next cycle rinses and uses water as on a new washer.
-- Detergent that was held back for `pump_out` goes into wet laundry too, and only if sensing begins.
-- With a sound heater, `heat` lasts as long as on a new washer.
+## What's only tested
+**The washing itself.** The proofs cover what a cycle decides and what it lists. Only tests show that:
+- A cycle goes through the stages above, a spin really spins, and a rinse really rinses.
 - A spin that has been slowed stays slow.
+- Each delay is the right size, where the last section doesn't give its size.
+- A late job means a damaged part, so sound parts are never blamed, whatever came before.
+- A job isn't given up while its part is working and its stage has time.
+- Once the laundry is unloaded, the next cycle rinses and uses water as on a new washer.
+- With a sound heater, `heat` lasts as long as on a new washer.
+- Detergent that was held back for `pump_out` goes into wet laundry too, and only if sensing begins.
+
+**The numbers that it works from.** The proofs take as given the tables of programs and speeds, the
+water levels, each stage's planned time and the physics. That includes the sensors, what each part
+draws, how much water a garment holds, and how the imbalance is worked out.
+
+**The rest of the replies.** That includes a cycle's `state` and `fault`, the door and sensors in
+`STATUS`, `TOTALS` and `EVENTS`. The events' other kinds, their other fields (`at` and `finish_at` among
+them) and their order are tested against an app that polls `STATUS` every second.
+
+**The server.** Only tests show that:
+- Confirmed commands and events survive a crash, and no event is told before it's saved.
+- A washer that an earlier build saved opens, and carries on.
 - Queries, and commands other than `ADVANCE`, don't panic.
-- Short memory refuses a start, and no other command, nor a cycle's end (test/memory.sh, slow/memory.sh).
-- Reading requests, waiting for events, ending a wait for the next request, and the pace of the running clock.
+- Short memory refuses a start, and no other command, nor a cycle's end.
+- Requests are read correctly, a wait ends when it should, and the running clock keeps its pace.
+
+Two things are neither proved nor tested, but only worked out by hand. A million cycles stay under the
+limits on counting, which are in src/counters.stet, and no command or step of the clock makes over
+10,000 events.
 
 ## The code
 From the inside out, in src/:
 - **tub**, **laundry** and **speed** are the physics, and **hardware** adds the door and interlocks.
 - **cycle** is the controller, which follows a **program** on a **schedule** and asks **balance**
-  whether to spin. **washer** joins it to the hardware, and **counters** limits what only grows.
+  whether to spin. **old_saves** has the plan that only an earlier build's cycles follow.
+- **washer** joins the controller to the hardware. **clean_start** keeps one cycle's heat, water and
+  detergent from the next, and **counters** limits what only grows.
 - **causes** and **cycle_steps** say what the controller may and must do. Only claims use them.
 - **events** works out what a command or a second changed, and **history** keeps that. Only claims use
   **tallies**, which adds events up.
-- **state** is what's saved. **protocol**, **commands** and **queries** handle a request, **talk** a
-  connection, and **clock** the passing of time.
+- **state** is what's saved, and **saving** saves each change and has the rule for short memory.
+- **protocol**, **commands** and **queries** handle a request, with **name** for a valid name and
+  **refusal** for the errors. **talk** handles a connection, **clock** the passing of time, and
+  **main** the options.
+
+The tests are the .tests files beside that code, and the scripts in test/ and slow/. AGENTS.md says
+which is for what, and how to run them. NOTES.md has the rules that must always hold, and the finer
+ones that this page leaves out.
