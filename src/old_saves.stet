@@ -17,12 +17,14 @@ fn Leftover.new(standing_ml: StandingMl) -> Leftover {
   Leftover { standing_ml, is_drained_first: true }
 }
 
-// What the old plan adds to today's: the time to heat whatever can stand above the wash level.
-fn Recipe.old_plan_extra_seconds(self, stage: Stage) -> Int {
-  if stage is not :heat or @leftover.is_drained_first { return 0 }
+fn Recipe.has_old_plan(self) -> Bool { not @leftover.is_drained_first }
+
+// It's today's plan, with more time to heat whatever can stand above the wash level.
+fn Recipe.old_plan_seconds(self, stage: Stage) -> Int {
+  if stage is not :heat { return @planned_seconds(stage) }
 
   // The load holds at least what it did at the start, so its wash level is at least this.
   lowest_level_ml = wash_level_for(@leftover.old_plan_soaked_ml) + overshoot_ml
   surplus_ml = @leftover.standing_ml - lowest_level_ml
-  if surplus_ml > 0 { @heating_seconds(surplus_ml) } else { 0 }
+  @planned_seconds(stage) + if surplus_ml > 0 { @heating_seconds(surplus_ml) } else { 0 }
 }

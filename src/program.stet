@@ -106,7 +106,7 @@ pub fn Recipe.millicelsius(self) -> Int { @program.celsius * 1_000 }
 pub fn Recipe.seconds(self, stage: Stage) -> Int {
   claim 1 <= result <= stage.max_seconds
 
-  @planned_seconds(stage) + @old_plan_extra_seconds(stage)
+  if @has_old_plan() { @old_plan_seconds(stage) } else { @planned_seconds(stage) }
 }
 
 // The time for leftover water doesn't depend on the load that's sensed, so all of it is in the

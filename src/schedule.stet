@@ -59,7 +59,11 @@ pub fn Schedule.new(program: Program, standing_ml: StandingMl = 0) -> Schedule {
   Schedule { recipe, stage: first, left: recipe.seconds(first), upcoming, quoted }
 }
 
-pub fn Schedule.remaining(self) -> Int { @left + total_seconds(@recipe, @upcoming) }
+pub fn Schedule.remaining(self) -> Int {
+  claim result >= @left
+
+  @left + total_seconds(@recipe, @upcoming)
+}
 
 // The seconds that are listed under this reason.
 pub fn Schedule.delay(self, reason: Reason) -> Int { @delays.get(reason) else 0 }
