@@ -299,7 +299,7 @@ and that each roommate's totals move with their receipts.
 **The washing itself.** The proofs cover what a cycle decides and what it lists. Only tests show that:
 - A cycle goes through the stages above, a spin really spins, and a rinse really rinses.
 - A spin that has been slowed stays slow.
-- Each delay is the right size, where the last section doesn't give its size.
+- The delays whose sizes aren't proved above are the right size too.
 - A late job means a damaged part, so sound parts are never blamed, whatever came before.
 - A job isn't given up while its part is working and its stage has time.
 - Once the laundry is unloaded, the next cycle rinses and uses water as on a new washer.
